@@ -1,0 +1,24 @@
+// Reads and writes dates with times. stamps.c does the reading, with glibc's strptime and timegm.
+import time
+
+// What a clock shows, in seconds since it showed 1970-01-01 00:00, for the years 0 to 9999. It has
+// no time zone: Kenya's clocks never change, so the difference of two stamps is the time between.
+pub type Stamp = Int where -62_167_219_200 <= it <= 253_402_300_799
+
+pub port Calendar {
+  // Returns none unless all of `text` matches `format`, and names a date and a time that exist.
+  parse(text: Str, format: Str) readonly -> Stamp?
+}
+
+// Reads a stamp such as "2026-03-01 08:30", which may have seconds too.
+pub fn parse_standard(text: Str) -> Stamp? {
+  Calendar.parse(text, if text.count(":") == 2 { "%Y-%m-%d %H:%M:%S" } else { "%Y-%m-%d %H:%M" })
+}
+
+// Writes a stamp as `parse_standard` reads it, with seconds only if it has some.
+pub fn show(stamp: Stamp) -> Text {
+  moment = Moment.from_seconds(stamp)
+  clock = time.time_of_day(moment)
+  seconds = if clock.second == 0 { "" } else { ":{clock.second.zero_pad(2)}" }
+  "{time.date(moment)} {clock.hour.zero_pad(2)}:{clock.minute.zero_pad(2)}{seconds}"
+}
