@@ -1,0 +1,42 @@
+// Reads the logger's file.
+import ./pieces { Logger, Piece, Reading }
+import ./rows { Remark, Row }
+import ./stamps { Calendar }
+import ./temperature
+
+pub data LogFile { pieces: List<Piece> = [], rejected: List<Remark> = [] }
+
+fn parse_reading(row: Row, format: Text?) -> Reading {
+  cells = row.cells()
+  parsed = match format {
+    some(custom) => Calendar.parse(cells[0], custom)
+    none => stamps.parse_standard(cells[0])
+  }
+
+  stamp = parsed else fail row.remark("the stamp is impossible, or not in the log's format")
+  Reading { line: row.line, stamp, celsius: temperature.parse(cells[1]) }
+}
+
+// `format` is strptime's, or none for the standard one. A bad line is rejected by itself.
+pub fn parse(contents: [u8], format: Text?, logger: Logger) -> LogFile {
+  var log = LogFile {}
+  for row in rows.read(contents, ["time", "temperature"]) {
+    reading = parse_reading(row, format) catch remark {
+      log.rejected.push(remark)
+      continue
+    }
+
+    pieces.add_reading(edit log.pieces, reading, logger) catch refusal {
+      // Nothing says whether this line is wrong or those before it, so neither can be trusted.
+      if refusal == :backward { fail row.remark(refusal.message) }
+      log.rejected.push(row.remark(refusal.message))
+      continue
+    }
+
+    if reading.celsius is none {
+      log.rejected.push(row.remark("the temperature can't be read"))
+    }
+  }
+
+  log
+}

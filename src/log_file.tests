@@ -1,0 +1,62 @@
+// The factory date is 2000-01-01, and the log ran through March 2026.
+const logger = Logger { factory: 946_684_800, started: 1_772_323_200, downloaded: 1_775_001_600 }
+
+fn lines_by_piece(log: LogFile) -> List<List<Int>> {
+  log.pieces.map(piece => piece.readings.map(reading => reading.line))
+}
+
+test "a spreadsheet's export is read in the logger's own format" {
+  text = "\u{feff}n,temperature,time\r\n1, 4.5 ,\"02/03/26 10:00\"\r\n\r\n2,9,01/01/00 00:00"
+  log = parse(text, "%d/%m/%y %H:%M", logger)
+  expect lines_by_piece(log) == [[2], [4]] and log.rejected.is_empty()
+  expect log.pieces[0].first() == Reading { line: 2, stamp: 1_772_445_600, celsius: 4.5 }
+}
+
+test "a bad line is rejected, and spoils no other" {
+  bad = each(
+    concat(["2026-02-30 10:10,5"]),
+    concat(["2031-03-02 10:10,5"]),
+    concat(["2026-03-02 10:00,5"]),
+    concat(["2026-03-02 1"]),
+    concat(["\"2026-03"]),
+    concat(["2026", [0xff, 0, 0], ",5"]),
+  )
+  text = concat(["time,temperature\n2026-03-02 10:00,5\n", bad, "\n2026-03-02 10:20,5\n"])
+  log = parse(text, none, logger)
+  expect lines_by_piece(log) == [[2, 4]] and log.rejected.map(remark => remark.line) == [3]
+}
+
+test "a line with no temperature still shows a reset" {
+  text = "time,temperature\n2000-01-01 00:10,5\n2000-01-01 00:00,ERR\n2000-01-01 00:20,5\n"
+  log = parse(text, none, logger)
+  expect lines_by_piece(log) == [[2], [3, 4]]
+  expect log.rejected == [Remark { line: 3, message: "the temperature can't be read" }]
+}
+
+test "a log is refused if it has no header, or goes back without a reset" {
+  expect parse(each("", "2026-03-02 10:00,5\n", "time\n1\n"), none, logger) fails Remark {
+    line: 1,
+    ..,
+  }
+
+  expect parse(
+    "time,temperature\n2026-03-02 10:00,5\n2026-03-02 09:00,5\n",
+    none,
+    logger,
+  ) fails Remark { line: 3, .. }
+}
+
+test "every line of a damaged log is kept or reported" (position: u8, byte: u8) {
+  var body = copy "2026-03-02 10:00,5\n2000-01-01 00:00,9.5\n2000-01-01 00:10,7\n".bytes
+  body[Int(position) % body.size] = byte
+  log = parse(concat(["time,temperature\n", body]), none, logger) catch remark {
+    expect remark.message == pieces.Refusal.backward.message
+    return
+  }
+
+  for index, text in body.split('\n').list() {
+    line = index + 2  // The header is line 1.
+    is_kept = lines_by_piece(log).any(lines => lines.has(line))
+    expect text.trim().is_empty() or is_kept or log.rejected.any(remark => remark.line == line)
+  }
+}

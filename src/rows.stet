@@ -1,0 +1,43 @@
+// Reads a CSV file a line at a time, so that a line torn by a power cut spoils no other.
+import csv
+
+// Something to tell the user about one line of a file.
+pub data Remark { line: Int, message: Text }
+
+pub type Row { pub readonly line: Int, content: Content }
+type Content = cells(List<Text>) | damaged(csv.ErrorKind)
+
+// Returns a trimmed cell for each column that `read` was asked for, in that order.
+pub fn Row.cells(self) -> List<Text> {
+  match @content {
+    :cells(cells) => cells
+    :damaged(kind) => fail @remark("{kind.message()}")
+  }
+}
+
+pub fn Row.remark(self, message: Str) -> Remark { Remark { line: @line, message } }
+
+// Fails unless the header names all of `columns`. Other columns are ignored.
+pub fn read(contents: [u8], columns: [Str]) -> List<Row> {
+  var reader = csv.named_line_reader(','), rows = List<Row>(), line = 0
+  for text in contents.split('\n') {
+    line += 1
+    var outcome = reader.add_line(text.trim_end())
+    if reader.is_mid_row() { outcome = reader.end() }
+
+    match outcome {
+      :need_input => {}
+      :invalid(kind) => rows.push(Row { line, content: :damaged(kind) })
+      :row => {
+        cells = columns.filter_map(name => reader.get(name).map(cell => copy cell.trim()))
+        rows.push(Row { line, content: :cells(cells) })
+      }
+    }
+  }
+
+  if not columns.all(name => reader.names.has(name)) {
+    fail Remark { line: 1, message: "expected a header with the columns {columns.join(",")}" }
+  }
+
+  rows
+}
