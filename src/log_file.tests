@@ -49,10 +49,7 @@ test "a log is refused if it has no header, or goes back without a reset" {
 test "every line of a damaged log is kept or reported" (position: u8, byte: u8) {
   var body = copy "2026-03-02 10:00,5\n2000-01-01 00:00,9.5\n2000-01-01 00:10,7\n".bytes
   body[Int(position) % body.size] = byte
-  log = parse(concat(["time,temperature\n", body]), none, logger) catch remark {
-    expect remark.message == pieces.Refusal.backward.message
-    return
-  }
+  log = parse(concat(["time,temperature\n", body]), none, logger)
 
   for index, text in body.split('\n').list() {
     line = index + 2  // The header is line 1.
