@@ -1,5 +1,6 @@
 // Reads a CSV file a line at a time, so that a line torn by a power cut spoils no other.
 import csv
+import ./stamps { Stamp }
 
 // Something to tell the user about one line of a file.
 pub data Remark { line: Int, message: Text }
@@ -16,6 +17,12 @@ pub fn Row.cells(self) -> List<Text> {
 }
 
 pub fn Row.remark(self, message: Str) -> Remark { Remark { line: @line, message } }
+
+// Reads one of this row's cells as a stamp in the standard format.
+pub fn Row.stamp(self, cell: Str) -> Stamp {
+  stamps.parse_standard(cell)
+    else fail @remark("expected a time that exists, such as 2026-03-01 08:30")
+}
 
 // Fails unless the header names all of `columns`. Other columns are ignored.
 pub fn read(contents: [u8], columns: [Str]) -> List<Row> {

@@ -22,6 +22,10 @@ pub fn Windows.between(first: Int, last: Int) -> Windows {
 
 pub fn Windows.is_empty(self) -> Bool { @all.is_empty() }
 
+pub fn Windows.overlaps(self, other: Window) -> Bool {
+  @all.any(window => max(window.first, other.first) <= min(window.last, other.last))
+}
+
 pub fn Windows.earliest(self) -> Int {
   require not @is_empty()
   claim @holds(result)

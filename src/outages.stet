@@ -1,0 +1,38 @@
+// Known power cuts. A cut resets the clock, so no piece can span one.
+import ./rows
+import ./stamps { Stamp }
+import ./windows { Window }
+
+pub data Outage { line: Int, start: Stamp, end: Stamp }
+
+pub fn parse(contents: [u8]) -> List<Outage> {
+  rows.read(contents, ["start", "end"]).map(row => {
+    cells = row.cells()
+    outage = Outage { line: row.line, start: row.stamp(cells[0]), end: row.stamp(cells[1]) }
+    if outage.end < outage.start { fail row.remark("the outage ends before it starts") }
+    outage
+  })
+}
+
+// The starts at which a piece would overlap this outage, even if its times are off by `slack`.
+pub fn Outage.rules_out(self, length: Size, slack: Size) -> Window {
+  // A piece that really came before or after the cut is never ruled out.
+  claim every start: Int, off: Int, on: Int {
+    if off <= @start + slack and on >= @end - slack and (start + length <= off or start >= on) {
+      start < result.first or start > result.last
+    }
+  }
+
+  Window { first: @start + slack - length + 1, last: @end - slack - 1 }
+}
+
+test "outages are read, and a mistake in one refuses the file" {
+  expect parse("start,end\n1970-01-01 00:01,1970-01-01 00:02\n")
+    == [Outage { line: 2, start: 60, end: 120 }]
+  bad = each(
+    "2026-03-02 10:00,2026-03-02 09:00",
+    "2026-02-30 10:00,2026-03-02 11:00",
+    "2026-03-02 10:00",
+  )
+  expect parse("start,end\n{bad}\n") fails rows.Remark { line: 2, .. }
+}

@@ -1,0 +1,50 @@
+const real = 1_000_000_000
+const logger = Logger { factory: 0, started: real, downloaded: real + 100 }
+
+fn log_of(stamps: [Int]) -> LogFile {
+  var log = LogFile {}
+  for line, stamp in stamps {
+    pieces.add_reading(edit log.pieces, pieces.Reading { line, stamp, celsius: 5 }, logger)
+  }
+
+  log
+}
+
+// Each piece's windows, in seconds since the log started.
+fn starts_of(placement: Placement) -> List<List<(Int, Int)>> {
+  placement.bounds.map(
+    bound => bound.starts.all.map(window => (window.first - real, window.last - real))
+  )
+}
+
+fn outage(line: Int, start: Int, end: Int) -> Outage {
+  Outage { line, start: real + start, end: real + end }
+}
+
+test "order alone keeps a piece between its neighbors" {
+  log = log_of([real, real + 10, 0, 20, 0, 30, real + 90])
+  expect starts_of(place(log, logger, Evidence {}))
+    == [[(0, 0)], [(10, 40)], [(30, 60)], [(90, 90)]]
+}
+
+test "a piece that fits on both sides of an outage keeps both" {
+  outages: List<Outage> = [outage(2, 40, 60)]
+  expect starts_of(place(log_of([0, 30]), logger, Evidence { outages })) == [[(0, 10), (60, 70)]]
+  expect starts_of(place(log_of([0, 30]), logger, Evidence { outages, slack: 5 }))
+    == [[(0, 15), (55, 70)]]
+  expect starts_of(place(log_of([0, 30, 0, 30]), logger, Evidence { outages }))
+    == [[(0, 10)], [(60, 70)]]
+}
+
+test "evidence that leaves no room is refused" {
+  expect place(log_of([0, 60, 0, 41]), logger, Evidence {}) fails :no_room
+  expect place(log_of([0, 60]), logger, Evidence {
+    outages: [outage(2, 0, 5), outage(3, 50, 51)],
+  }) fails :evidence(:outage(3))
+}
+
+test "an outage doesn't move a piece whose clock was set" {
+  placement = place(log_of([real, real + 50]), logger, Evidence { outages: [outage(2, 20, 30)] })
+  expect starts_of(placement) == [[(0, 0)]]
+  expect placement.notes.map(note => note.source) == [:outage(2)]
+}
