@@ -1,5 +1,10 @@
 // The factory date is 2000-01-01, and the log ran through March 2026.
-const logger = Logger { factory: 946_684_800, started: 1_772_323_200, downloaded: 1_775_001_600 }
+const logger = Logger {
+  factory: 946_684_800,
+  started: 1_772_323_200,
+  downloaded: 1_775_001_600,
+  interval: 600,
+}
 
 fn lines_by_piece(log: LogFile) -> List<List<Int>> {
   log.pieces.map(piece => piece.readings.map(reading => reading.line))

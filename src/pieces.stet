@@ -14,6 +14,7 @@ pub data Logger {
   factory: Stamp,     // The start of the day that a power cut sends the clock back to.
   started: Stamp,     // No reading was really taken before this,
   downloaded: Stamp,  // or after this.
+  interval: Size,     // The seconds between readings.
 }
 
 // A reset clock mustn't be able to run so far that it passes for one that's set.
@@ -43,6 +44,15 @@ pub fn Piece.length(self) -> Int {
   claim result >= 0
 
   @offset(@last().stamp)
+}
+
+// The readings whose offsets are from `first` to `last`.
+pub fn Piece.readings_between(self, first: Int, last: Int) -> [Reading] {
+  require first <= last
+
+  from = @readings.partition_point(reading => @offset(reading.stamp) < first)
+  to = @readings.partition_point(reading => @offset(reading.stamp) <= last)
+  @readings[from..to]
 }
 
 pub table Refusal | message: Str {

@@ -1,5 +1,5 @@
 const real = 1000 * day
-const logger = Logger { factory: 0, started: real, downloaded: real + 10 * day }
+const logger = Logger { factory: 0, started: real, downloaded: real + 10 * day, interval: 600 }
 
 fn split(stamps: [Stamp]) -> List<List<Stamp>> {
   var pieces = List<Piece>()

@@ -1,4 +1,5 @@
 // Works out when each piece may have begun, from all the evidence.
+import ./checks { Check, Margins }
 import ./log_file { LogFile }
 import ./order { Bound }
 import ./outages { Outage }
@@ -7,11 +8,12 @@ import ./windows { Window, Windows }
 
 pub data Evidence {
   outages: List<Outage> = [],
-  slack: Size = 0,  // How many seconds a time that the staff wrote may be off by.
+  checks: List<Check> = [],
+  margins: Margins = Margins {},  // The slack applies to outages too.
 }
 
 // A line of evidence.
-pub type Source = outage(line: Int)
+pub type Source = outage(line: Int) | check(line: Int)
 
 pub data Note { source: Source, message: Text }
 
@@ -27,7 +29,13 @@ pub fn place(log: LogFile, logger: Logger, evidence: Evidence) -> Placement {
 
   for outage in evidence.outages {
     placement.rule_out(log.pieces, :outage(outage.line), (_, bound) => {
-      [outage.rules_out(bound.length, evidence.slack)]
+      [outage.rules_out(bound.length, evidence.margins.slack)]
+    })
+  }
+
+  for check in evidence.checks {
+    placement.rule_out(log.pieces, :check(check.line), (piece, bound) => {
+      check.rules_out(piece, bound.starts.hull(), logger.interval, evidence.margins)
     })
   }
 

@@ -1,5 +1,5 @@
 const real = 1_000_000_000
-const logger = Logger { factory: 0, started: real, downloaded: real + 100 }
+const logger = Logger { factory: 0, started: real, downloaded: real + 100, interval: 10 }
 
 fn log_of(stamps: [Int]) -> LogFile {
   var log = LogFile {}
@@ -30,8 +30,11 @@ test "order alone keeps a piece between its neighbors" {
 test "a piece that fits on both sides of an outage keeps both" {
   outages: List<Outage> = [outage(2, 40, 60)]
   expect starts_of(place(log_of([0, 30]), logger, Evidence { outages })) == [[(0, 10), (60, 70)]]
-  expect starts_of(place(log_of([0, 30]), logger, Evidence { outages, slack: 5 }))
-    == [[(0, 15), (55, 70)]]
+  expect starts_of(place(log_of([0, 30]), logger, Evidence {
+    outages,
+    margins: Margins { slack: 5 },
+  })) == [[(0, 15), (55, 70)]]
+
   expect starts_of(place(log_of([0, 30, 0, 30]), logger, Evidence { outages }))
     == [[(0, 10)], [(60, 70)]]
 }
@@ -47,4 +50,10 @@ test "an outage doesn't move a piece whose clock was set" {
   placement = place(log_of([real, real + 50]), logger, Evidence { outages: [outage(2, 20, 30)] })
   expect starts_of(placement) == [[(0, 0)]]
   expect placement.notes.map(note => note.source) == [:outage(2)]
+}
+
+test "a warm check can't fall among cold readings" {
+  evidence = Evidence { checks: [Check { line: 2, time: real + 30, celsius: 12 }] }
+  expect starts_of(place(log_of([0, 10, 20]), logger, evidence)) == [[(0, 10), (30, 80)]]
+  expect place(log_of(List.filled_by(9, n => 10 * n)), logger, evidence) fails :evidence(:check(2))
 }

@@ -46,6 +46,8 @@ pub fn Windows.latest(self) -> Int {
   @all.map(window => window.last).max() else panic("there is a window")
 }
 
+pub fn Windows.hull(self) -> Window { Window { first: @earliest(), last: @latest() } }
+
 fn add_unless_empty(edit windows: List<Window>, first: Int, last: Int) {
   proved require every window in windows { window.first <= window.last }
   claim every window in windows { window.first <= window.last }

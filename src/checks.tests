@@ -1,0 +1,55 @@
+test "checks are read, and a mistake in one refuses the file" {
+  header = "time,temperature\n"
+  expect parse("{header}1970-01-01 00:01,4.5\n") == [Check { line: 2, time: 60, celsius: 4.5 }]
+  expect parse(header + each("2026-02-30 08:00,5", "2026-03-02 08:00,cold")) fails rows.Remark {
+    line: 2,
+    ..,
+  }
+}
+
+type Small = Int where 0 <= it <= 3
+data Step { is_late: Bool, celsius: Small? }
+
+const degrees: [Celsius; 4] = [0, 1, 2, 3]
+
+// Readings come every 2 seconds, or 4 if they're late.
+fn piece_of(steps: [Step]) -> Piece {
+  logger = pieces.Logger { factory: 0, started: 1_000_000, downloaded: 1_001_000, interval: 2 }
+  var all = List<Piece>(), stamp = 0
+  pieces.add_reading(edit all, Reading { line: 0, stamp, celsius: 3 }, logger)
+  for line, step in steps {
+    stamp += if step.is_late { 4 } else { 2 }
+    pieces.add_reading(
+      edit all,
+      Reading { line, stamp, celsius: step.celsius.map(n => degrees[n]) },
+      logger,
+    )
+  }
+
+  all[0]
+}
+
+// Whether readings on both sides of the second after `offset` say that it wasn't 1 to 2 degrees.
+fn is_contradicted(piece: Piece, offset: Int) -> Bool {
+  before = piece.readings.last_where(reading => reading.stamp <= offset) else return false
+  after = piece.readings.first_where(reading => reading.stamp > offset) else return false
+  (some(a), some(b)) = (before.celsius, after.celsius) else return false
+  after.stamp - before.stamp == 2 and (min(a, b) > 2 or max(a, b) < 1)
+}
+
+test "a start is ruled out just when every moment of the check is contradicted" (
+  steps: List<Step>,
+  slack: Small,
+) {
+  piece = piece_of(steps.first_items(8))
+  check = Check { line: 2, time: 20, celsius: 1.5 }
+  for start in 0..=24 {
+    // These are the seconds that touch the check's slack.
+    seconds = List.filled_by(2 * slack + 2, n => 20 - slack - 1 + n)
+    expected = seconds.all(second => is_contradicted(piece, second - start))
+    for among in [Window { first: 0, last: 24 }, Window { first: start, last: start }] {
+      ruled_out = check.rules_out(piece, among, 2, Margins { slack, tolerance: 0.5 })
+      expect ruled_out.any(window => window.has(start)) == expected
+    }
+  }
+}
