@@ -5,8 +5,8 @@ import ./stamps { Stamp }
 import ./temperature { Celsius }
 import ./windows { Window }
 
-// At the real `time`, the thermometer read `celsius`.
-pub data Check { line: Int, time: Stamp, celsius: Celsius? }
+// At the real `time`, the thermometer read `celsius`, and the logger's clock showed `clock`.
+pub data Check { line: Int, time: Stamp, celsius: Celsius? = none, clock: Stamp? = none }
 
 // How far a check may be from the truth.
 pub data Margins {
@@ -15,7 +15,7 @@ pub data Margins {
 }
 
 pub fn parse(contents: [u8]) -> List<Check> {
-  rows.read(contents, ["time", "temperature"]).map(parse_check)
+  rows.read(contents, ["time", "temperature", "logger_clock"]).map(parse_check)
 }
 
 fn parse_check(row: Row) -> Check {
@@ -23,7 +23,8 @@ fn parse_check(row: Row) -> Check {
   celsius = temperature.parse(cells[1])
   if celsius is none and cells[1] != "" { fail row.remark("the temperature can't be read") }
 
-  Check { line: row.line, time: row.stamp(cells[0]), celsius }
+  clock: Stamp? = if cells[2] == "" { none } else { row.stamp(cells[2]) }
+  Check { line: row.line, time: row.stamp(cells[0]), celsius, clock }
 }
 
 type Disagreement = warmer | colder

@@ -1,10 +1,11 @@
 test "checks are read, and a mistake in one refuses the file" {
-  header = "time,temperature\n"
-  expect parse("{header}1970-01-01 00:01,4.5\n") == [Check { line: 2, time: 60, celsius: 4.5 }]
-  expect parse(header + each("2026-02-30 08:00,5", "2026-03-02 08:00,cold")) fails rows.Remark {
-    line: 2,
-    ..,
-  }
+  header = "time,temperature,logger_clock\n"
+  expect parse("{header}1970-01-01 00:01,4.5,\n") == [Check { line: 2, time: 60, celsius: 4.5 }]
+  expect parse("{header}1970-01-01 00:01,,1970-01-01 00:00")
+    == [Check { line: 2, time: 60, clock: 0 }]
+  expect parse(
+    header + each("2026-02-30 08:00,5,", "2026-03-02 08:00,cold,", "2026-03-02 08:00,5,03:15")
+  ) fails rows.Remark { line: 2, .. }
 }
 
 type Small = Int where 0 <= it <= 3

@@ -6,6 +6,13 @@ import ./temperature
 
 pub data LogFile { pieces: List<Piece> = [], rejected: List<Remark> = [] }
 
+// How many rejected lines lie outside every piece. Each may have been a reading at a piece's end.
+pub fn LogFile.lost_at_ends(self) -> Int {
+  @rejected.count(remark => {
+    not @pieces.any(piece => piece.first().line <= remark.line <= piece.last().line)
+  })
+}
+
 fn parse_reading(row: Row, format: Text?) -> Reading {
   cells = row.cells()
   parsed = match format {

@@ -4,6 +4,7 @@ import ./log_file { LogFile }
 import ./order { Bound }
 import ./outages { Outage }
 import ./pieces { Logger, Piece }
+import ./stamps { Stamp }
 import ./windows { Window, Windows }
 
 pub data Evidence {
@@ -39,6 +40,7 @@ pub fn place(log: LogFile, logger: Logger, evidence: Evidence) -> Placement {
     })
   }
 
+  placement.pin_all(log, logger, evidence)
   placement
 }
 
@@ -77,4 +79,73 @@ fn Placement.rule_out(
   }
 
   if has_changed and not order.tighten(edit @bounds) { fail Contradiction.evidence(source) }
+}
+
+// A check of the logger's clock, which showed `shown` at the real `time`.
+data Sighting { source: Source, time: Stamp, shown: Stamp }
+
+fn Sighting.starts_for(self, piece: Piece, slack: Int) -> Window {
+  start = @time - piece.offset(@shown)
+  Window { first: start - slack, last: start + slack }
+}
+
+// Applies the checks of the logger's clock.
+fn Placement.pin_all(edit self, log: LogFile, logger: Logger, evidence: Evidence) {
+  slack = evidence.margins.slack
+
+  // How long a clock may have run before a piece's first reading, or after its last.
+  reach = logger.interval * (1 + log.lost_at_ends())
+
+  var waiting = List<Sighting>()
+  for check in evidence.checks {
+    shown = check.clock else continue
+    is_right = (shown - check.time).abs() <= slack
+    if is_right or not (logger.started <= check.time <= logger.downloaded) { continue }
+
+    source = Source.check(check.line)
+    if 0 <= shown - logger.factory < reach {
+      @notes.push(Note {
+        source,
+        message: "clock not used: the power may have failed again before any reading",
+      })
+    } else {
+      waiting.push(Sighting { source, time: check.time, shown })
+    }
+  }
+
+  // Pinning one piece narrows the others, which can settle whose clock another check saw.
+  loop {
+    var unsettled = List<Sighting>()
+    for sighting in waiting {
+      if not @pin(log.pieces, sighting, reach, slack) { unsettled.push(sighting) }
+    }
+
+    if unsettled.size == waiting.size { break }
+    waiting = unsettled
+  }
+
+  for sighting in waiting {
+    @notes.push(Note {
+      source: sighting.source,
+      message: "clock not used: it fits more than one piece",
+    })
+  }
+}
+
+// Every reset clock shows the same stamps, so this returns false if several pieces fit.
+fn Placement.pin(edit self, pieces: [Piece], sighting: Sighting, reach: Int, slack: Int) -> Bool {
+  var found: Int? = none
+  for at, piece in pieces {
+    fits = piece.first().stamp - reach <= sighting.shown <= piece.last().stamp + reach
+      and @bounds[at].starts.overlaps(sighting.starts_for(piece, slack))
+    if not fits { continue }
+    if found is not none { return false }
+    found = at
+  }
+
+  only = found else fail Contradiction.evidence(sighting.source)
+  window = sighting.starts_for(pieces[only], slack)
+  @bounds[only].starts = @bounds[only].starts.within(window.first, window.last)
+  if not order.tighten(edit @bounds) { panic("every start that was left belongs to a placement") }
+  true
 }

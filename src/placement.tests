@@ -1,3 +1,5 @@
+import ./rows
+
 const real = 1_000_000_000
 const logger = Logger { factory: 0, started: real, downloaded: real + 100, interval: 10 }
 
@@ -56,4 +58,52 @@ test "a warm check can't fall among cold readings" {
   evidence = Evidence { checks: [Check { line: 2, time: real + 30, celsius: 12 }] }
   expect starts_of(place(log_of([0, 10, 20]), logger, evidence)) == [[(0, 10), (30, 80)]]
   expect place(log_of(List.filled_by(9, n => 10 * n)), logger, evidence) fails :evidence(:check(2))
+}
+
+// Checks of the clock, as (seconds since the log started, what it showed), from line 2 on.
+fn sightings(seen: [(Int, Int)], slack: Size = 0) -> Evidence {
+  Evidence {
+    checks: List.filled_by(seen.size, at => Check {
+      line: at + 2,
+      time: real + seen[at].0,
+      clock: Stamp(seen[at].1),
+    }),
+    margins: Margins { slack },
+  }
+}
+
+test "a check of the clock pins its piece, to within the slack" {
+  expect starts_of(place(log_of([0, 30]), logger, sightings([(50, 20)], slack: 2))) == [[(28, 32)]]
+  expect starts_of(place(log_of([0, 30]), logger, sightings([(100, 35)]))) == [[(65, 65)]]
+}
+
+test "a check that fits two pieces is only used once another has settled which" {
+  log = log_of([0, 20, 0, 20])
+  unsettled = place(log, logger, sightings([(50, 15)]))
+  expect starts_of(unsettled) == [[(0, 60)], [(20, 80)]]
+  expect unsettled.notes.map(note => note.source) == [:check(2)]
+
+  settled = place(log, logger, sightings([(50, 15), (90, 15)]))
+  expect starts_of(settled) == [[(35, 35)], [(75, 75)]] and settled.notes.is_empty()
+}
+
+test "a check isn't pinned to one piece if another's lost lines could explain it" {
+  var log = log_of([0, 10, 0, 30])
+  expect starts_of(place(log, logger, sightings([(50, 25)]))) == [[(0, 15)], [(25, 25)]]
+  log.rejected.push(rows.Remark { line: 9, message: "torn" })
+  expect starts_of(place(log, logger, sightings([(50, 25)]))) == [[(0, 60)], [(10, 70)]]
+}
+
+test "a clock that's right, has just restarted or was seen outside the log pins nothing" {
+  seen = each((50, real + 50), (50, 9), (-1, 20), (101, 35))
+  expect starts_of(place(log_of([0, 30]), logger, sightings([seen]))) == [[(0, 70)]]
+}
+
+test "a clock that no piece can have shown is refused" {
+  expect place(log_of([0, 30]), logger, sightings([each((50, 41), (10, 20))])) fails :evidence(
+    :check(2)
+  )
+  expect place(log_of([real, real + 90]), logger, sightings([(50, real + 20)])) fails :evidence(
+    :check(2)
+  )
 }
