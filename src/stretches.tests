@@ -1,0 +1,30 @@
+// Readings are due every 10 seconds.
+fn divide(readings: [(Stamp, Str)]) -> List<(Stamp, Stamp, State)> {
+  logger = pieces.Logger { factory: 0, started: 1_000_000, downloaded: 1_001_000, interval: 10 }
+  var all = List<Piece>()
+  for line, (stamp, celsius) in readings {
+    pieces.add_reading(
+      edit all,
+      Reading { line, stamp, celsius: temperature.parse(celsius) },
+      logger,
+    )
+  }
+
+  of(all[0], 10, SafeRange { low: 2, high: 8 })
+    .map(stretch => (stretch.from, stretch.to, stretch.state))
+}
+
+test "a missing reading is unknown time, even between cold ones" {
+  expect divide([(0, "5"), (10, "5"), (50, "5"), (60, "ERR"), (70, "5"), (80, "5")]) == [
+    (0, 20, :in_range),
+    (20, 50, :unknown),
+    (50, 60, :in_range),
+    (60, 70, :unknown),
+    (70, 80, :in_range),
+  ]
+}
+
+test "an early reading cuts short the one before, and the last is seen but has no time" {
+  expect divide([(0, "9"), (4, "5"), (14, "1")])
+    == [(0, 4, :out_of_range), (4, 14, :in_range), (14, 14, :out_of_range)]
+}
