@@ -7,6 +7,8 @@ pub type Celsius = Degrees where -273.15 <= it <= 500
 
 pub fn parse(text: Str) -> Celsius? { Celsius.of(try Degrees.read(text)) }
 
+pub fn show(celsius: Celsius) -> Text { celsius.text().without_trailing_zeros() }
+
 // Both ends are in range.
 pub data SafeRange { low: Celsius, high: Celsius }
 

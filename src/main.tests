@@ -1,0 +1,107 @@
+// These tests run the real main on a simulated machine.
+import server/scenarios { CommandResult, run_command, write_file }
+
+const log = """
+  time,temperature
+  2026-03-02 08:00,4
+  2026-03-02 08:30,5
+  2026-03-02 09:00,5
+  2000-01-01 00:00,11
+  2000-01-01 00:30,9
+  2000-01-01 01:00,6
+  2000-01-01 01:30,5
+  """
+
+const usual = "log --started '2026-03-02 08:00' --downloaded '2026-03-02 14:00' --every 30m"
+
+fn with_tool(scene: fn()) {
+  scenarios.run(main, autostart: false, files: [("log", log)], scene)
+}
+
+fn refusal(message: Str) -> CommandResult {
+  CommandResult { exit_code: 2, stderr: "fridge-log: {message}\n" }
+}
+
+test "the whole report" with scenarios {
+  expected = """
+    Period reviewed: 2026-03-02 08:00 to 2026-03-02 14:00
+    Safe range: 2 to 8 C
+
+    In range       90 min
+    Out of range   60 min
+    Unknown       210 min
+    Period        360 min
+
+    Time outside the range: at least 60 min, at most 270 min
+
+    """
+  with_tool(() => {
+    expect run_command(usual) == CommandResult { stdout: expected }
+  })
+}
+
+test "evidence settles whether the warm hour was in the period" with scenarios {
+  with_tool(() => {
+    morning = "{usual} --to '2026-03-02 12:00'"
+    expect run_command(morning).stdout.contains("at least 0 min, at most 180 min")
+
+    write_file("outages", "start,end\n2026-03-02 12:30,2026-03-02 13:30\n")
+    expect run_command("{morning} --outages outages").stdout
+      .contains("at least 50 min, at most 180 min")
+
+    write_file("checks", "time,temperature,logger_clock\n2026-03-02 10:45,9,2000-01-01 00:45\n")
+    checked = run_command("{morning} --checks checks").stdout
+    expect checked.contains("at least 60 min, at most 150 min")
+    expect checked.ends_with("Notes\nchecks line 2: 9 C at 2026-03-02 10:45 is out of range\n")
+  })
+}
+
+test "another logger and range, with seconds that aren't rounded" with scenarios {
+  with_tool(() => {
+    write_file("log", "time,temperature\n01/01/2010 00:00:00,-20\n01/01/2010 00:01:30,-20\n")
+    printed =
+      run_command("{usual} --factory 2010-01-01 --format '%d/%m/%Y %T' --low -25 --high -15").stdout
+    expect printed.contains("In range        1 min 30 s")
+      and printed.contains("at most 358 min 30 s")
+  })
+}
+
+test "a rejected line is listed, and the exit code is 1" with scenarios {
+  with_tool(() => {
+    write_file("log", log.replace("03-02 08:30", "02-30 08:30"))
+    outcome = run_command(usual)
+    expect outcome.exit_code == 1 and outcome.stderr == "fridge-log: rejected 1 line of the log\n"
+    expect outcome.stdout.contains("at least 60 min, at most 300 min")
+    expect outcome.stdout.contains("Rejected\nlog line 3: the stamp is impossible")
+  })
+}
+
+test "bad options get no report" with scenarios {
+  (option, message) = each(
+    ("--from '2026-02-30 08:00'", "--from needs a time that exists"),
+    ("--to '2026-03-01 08:00'", "the period ends before it starts"),
+    ("--downloaded '2026-03-01 08:00'", "--downloaded is before --started"),
+    ("--factory 2026-03-01", "--factory isn't far enough"),
+    ("--every 0s", "--every has to be above 0"),
+    ("--slack 1500ms", "--slack needs a whole number"),
+    ("--low 9", "--low is above --high"),
+    ("--tolerance -1", "--tolerance is below 0"),
+    ("--format %s", "--format can't have"),
+  )
+  with_tool(() => {
+    outcome = run_command("{usual} {option}")
+    expect outcome.exit_code == 2 and outcome.stdout == "" and outcome.stderr.contains(message)
+  })
+}
+
+test "bad files and contradictions get no report" with scenarios {
+  with_tool(() => {
+    expect run_command("{usual} --checks nowhere") == refusal("nowhere: no such file or folder")
+    expect run_command("{usual} --outages log")
+      == refusal("log: line 1: expected a header with the columns start,end")
+    expect run_command("{usual} --downloaded '2026-03-02 10:00'") == refusal(explain(:no_room))
+
+    write_file("outages", "start,end\n2026-03-02 09:00,2026-03-02 13:00\n")
+    expect run_command("{usual} --outages outages") == refusal(explain(:evidence(:outage(2))))
+  })
+}

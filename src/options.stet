@@ -1,0 +1,116 @@
+// The command line.
+import cli
+import time
+import ./checks { Margins }
+import ./pieces { Logger }
+import ./stamps { Calendar, Stamp }
+import ./temperature { Celsius, SafeRange }
+import ./totals { Period }
+
+// Puts a fridge logger's readings back on the real timeline after power cuts reset its clock.
+// Write each TIME as "2026-03-01 08:30", in the clinic's own time.
+pub data Options {
+  log: cli.File,  // the logger's CSV file: time,temperature
+  started: Text,  // when the log really began
+  downloaded: Text,  // when the log was taken off the logger
+  interval: Duration,  // how often the logger takes a reading, such as 10m
+  checks: cli.File?,  // the staff's checks: time,temperature,logger_clock
+  outages: cli.File?,  // the known power cuts: start,end
+  from: Text?,  // the start of the period to review, if not --started
+  to: Text?,  // the end of the period to review, if not --downloaded
+  low: Celsius = 2,  // the lowest safe temperature
+  high: Celsius = 8,  // the highest safe temperature
+  factory: time.Date = time.Date { year: 2000, month: 1, day: 1 },  // the date after a reset
+  format: Text?,  // strptime's format for the log's stamps
+  slack: Duration = 10m,  // how far off a check's or an outage's time may be
+  tolerance: Celsius = 2,  // how many degrees a check may differ from the logger
+}
+  where low <= high, "--low is above --high",
+    tolerance >= 0, "--tolerance is below 0",
+    interval > 0s, "--every has to be above 0"
+
+pub Options is cli.Cli {
+  log as "LOG",
+  started as "--started TIME",
+  downloaded as "--downloaded TIME",
+  interval as "--every",
+  from as "--from TIME",
+  to as "--to TIME",
+  factory as "--factory DATE",
+  format as "--format FORMAT",
+  low as "--low DEGREES",
+  high as "--high DEGREES",
+  tolerance as "--tolerance DEGREES"
+}
+
+// The options, once they've been checked.
+pub data Setup { logger: Logger, format: Text?, period: Period, range: SafeRange, margins: Margins }
+
+pub data BadOption { message: Text }
+
+pub fn Options.setup(self) -> Setup {
+  logger = Logger {
+    factory: @factory.start_of_day().seconds(),
+    started: parse_time("--started", @started),
+    downloaded: parse_time("--downloaded", @downloaded),
+    interval: whole_seconds("--every", @interval),
+  }
+
+  if logger.downloaded < logger.started {
+    fail BadOption { message: "--downloaded is before --started" }
+  }
+
+  if not logger.can_tell_resets() {
+    fail BadOption {
+      message: "--factory isn't far enough before --started to tell a reset clock from a set one",
+    }
+  }
+
+  from = if @from is some(text) { parse_time("--from", text) } else { logger.started }
+  to = if @to is some(text) { parse_time("--to", text) } else { logger.downloaded }
+  if to < from {
+    fail BadOption { message: "the period ends before it starts" }
+  }
+
+  if @format is some(format) and names_time_zone(format) {
+    fail BadOption {
+      message: "--format can't have %z, %Z or %s, since all times are the clinic's own",
+    }
+  }
+
+  Setup {
+    logger,
+    format: @format,
+    period: Period { from, to },
+    range: SafeRange { low: @low, high: @high },
+    margins: Margins { slack: whole_seconds("--slack", @slack), tolerance: @tolerance },
+  }
+}
+
+fn parse_time(option: Str, text: Str) -> Stamp {
+  stamps.parse_standard(text) else fail BadOption {
+    message: "{option} needs a time that exists, such as \"2026-03-01 08:30\"",
+  }
+}
+
+fn whole_seconds(option: Str, duration: Duration) -> Size {
+  if duration < 0s or duration != Duration.from_seconds(duration.seconds()) {
+    fail BadOption { message: "{option} needs a whole number of seconds, from 0 up" }
+  }
+
+  duration.seconds()
+}
+
+// strptime reads a zone that timegm then ignores, and reads %s in the computer's own zone.
+fn names_time_zone(format: Str) -> Bool {
+  modifiers = ascii_set("_-^#EO0123456789")
+  directives = format.replace("%%", "")
+  directives.split('%')
+    .list()[1..]
+    .any(rest => rest.get(rest.skip(0, modifiers)) is some('z' | 'Z' | 's'))
+}
+
+test "a time zone is found in a format, however it's written" {
+  expect names_time_zone(each("%F %T%z", "%F %R %Z", "%s", "%_10s", "%%%z"))
+  expect not names_time_zone(each("", "%FT%TZ", "%F %H:%M:%S", "%%s", "%"))
+}
