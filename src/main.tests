@@ -27,6 +27,17 @@ test "the whole report" with scenarios {
     Period reviewed: 2026-03-02 08:00 to 2026-03-02 14:00
     Safe range: 2 to 8 C
 
+    Piece  Log lines  Clock   Lasts  Really began
+    1      2-4        set    60 min  2026-03-02 08:00
+    2      5-8        reset  90 min  2026-03-02 09:00 to 2026-03-02 12:30
+
+    Earliest start    Latest start                 Lasts  State         Basis
+    2026-03-02 08:00  2026-03-02 08:00            60 min  in range      piece 1, 4 to 5 C
+    2026-03-02 09:00  2026-03-02 09:00  0 min to 210 min  UNKNOWN       nothing logged
+    2026-03-02 09:00  2026-03-02 12:30            60 min  OUT OF RANGE  piece 2, 9 to 11 C
+    2026-03-02 10:00  2026-03-02 13:30            30 min  in range      piece 2, 5 to 6 C
+    2026-03-02 10:30  2026-03-02 14:00  0 min to 210 min  UNKNOWN       nothing logged
+
     In range       90 min
     Out of range   60 min
     Unknown       210 min
@@ -56,6 +67,36 @@ test "evidence settles whether the warm hour was in the period" with scenarios {
   })
 }
 
+test "a log with no readings leaves the whole period unknown" with scenarios {
+  with_tool(() => {
+    write_file("log", "time,temperature\n")
+    printed = run_command(usual).stdout
+    expect printed.contains("2026-03-02 08:00  360 min  UNKNOWN  nothing logged")
+    expect printed.contains("at least 0 min, at most 360 min")
+  })
+}
+
+test "the timeline leaves out what can't touch the period, and marks what may leave it"
+    with scenarios {
+  with_tool(() => {
+    printed = run_command("{usual} --from '2026-03-02 10:00'").stdout
+    expect not printed.contains("piece 1,")
+    expect printed.contains("piece 2, 9 to 11 C (may reach outside the period)\n")
+    expect printed.contains("piece 2, 5 to 6 C\n")
+  })
+}
+
+test "a piece that fits on either side of an outage shows both" with scenarios {
+  with_tool(() => {
+    write_file("outages", "start,end\n2026-03-02 11:00,2026-03-02 12:00\n")
+    lines = run_command("{usual} --outages outages --slack 0s").stdout
+      .lines()
+      .map(line => copy line.trim())
+    expect lines[5].ends_with("2026-03-02 09:00 to 2026-03-02 09:30")
+    expect lines[6] == "or  2026-03-02 12:00 to 2026-03-02 12:30"
+  })
+}
+
 test "another logger and range, with seconds that aren't rounded" with scenarios {
   with_tool(() => {
     write_file("log", "time,temperature\n01/01/2010 00:00:00,-20\n01/01/2010 00:01:30,-20\n")
@@ -72,6 +113,7 @@ test "a rejected line is listed, and the exit code is 1" with scenarios {
     outcome = run_command(usual)
     expect outcome.exit_code == 1 and outcome.stderr == "fridge-log: rejected 1 line of the log\n"
     expect outcome.stdout.contains("at least 60 min, at most 300 min")
+    expect outcome.stdout.contains("30 min  UNKNOWN       piece 1, no reading")
     expect outcome.stdout.contains("Rejected\nlog line 3: the stamp is impossible")
   })
 }

@@ -3,10 +3,19 @@ import unicode
 import ./placement { Source }
 import ./review { Review }
 import ./stamps { show, show_minutes }
-import ./temperature
+import ./temperature { Celsius }
+import ./timeline { Basis }
+import ./windows { Window }
 
 pub fn text(review: Review) -> Text {
-  sections = [heading(review), summary(review), rejected_lines(review), notes(review)]
+  sections = [
+    heading(review),
+    piece_table(review),
+    timeline_table(review),
+    summary(review),
+    rejected_lines(review),
+    notes(review),
+  ]
   sections.filter(section => not section.is_empty()).join("\n")
 }
 
@@ -20,7 +29,63 @@ pub fn name_of(source: Source) -> Text {
 fn heading(review: Review) -> Text {
   (period, range) = (review.setup.period, review.setup.range)
   "Period reviewed: {show(period.from)} to {show(period.to)}\n"
-    + "Safe range: {temperature.show(range.low)} to {temperature.show(range.high)} C\n"
+    + "Safe range: {show_degrees(range.low, range.high)}\n"
+}
+
+fn piece_table(review: Review) -> Text {
+  if review.log.pieces.is_empty() { return "" }
+
+  var rows: List<List<Text>> = [["Piece", "Log lines", "Clock", "Lasts", "Really began"]]
+  for at, piece in review.log.pieces {
+    lines = "{piece.first().line}-{piece.last().line}"
+    for index, window in review.placement.bounds[at].starts.all {
+      began = show_window(window, time => show(time))
+      rows.push(
+        if index == 0 {
+          ["{at + 1}", lines, piece.clock.name, show_minutes(piece.length()), began]
+        } else {
+          ["", "", "", "or", began]
+        }
+      )
+    }
+  }
+
+  unicode.format_table(rows, [:left, :left, :left, :right])
+}
+
+fn timeline_table(review: Review) -> Text {
+  period = review.setup.period
+  var rows: List<List<Text>> = [["Earliest start", "Latest start", "Lasts", "State", "Basis"]]
+  for entry in timeline.of(review) {
+    is_inside = period.from <= entry.start.first and entry.end.last <= period.to
+    rows.push([
+      show(entry.start.first),
+      show(entry.start.last),
+      show_window(entry.length, seconds => show_minutes(seconds)),
+      entry.state.label,
+      show_basis(entry.basis) + if is_inside { "" } else { " (may reach outside the period)" },
+    ])
+  }
+
+  unicode.format_table(rows, [:left, :left, :right])
+}
+
+fn show_window(window: Window, show_end: fn(Int) -> Text) -> Text {
+  first = show_end(window.first)
+  if window.first == window.last { first } else { "{first} to {show_end(window.last)}" }
+}
+
+fn show_degrees(low: Celsius, high: Celsius) -> Text {
+  from = if low == high { "" } else { "{temperature.show(low)} to " }
+  "{from}{temperature.show(high)} C"
+}
+
+fn show_basis(basis: Basis) -> Text {
+  match basis {
+    :no_piece => "nothing logged"
+    :no_reading(piece) => "piece {piece}, no reading"
+    :readings(piece, coldest, warmest) => "piece {piece}, {show_degrees(coldest, warmest)}"
+  }
 }
 
 fn summary(review: Review) -> Text {

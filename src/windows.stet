@@ -5,6 +5,10 @@ pub data Window { first: Int, last: Int }
 
 pub fn Window.has(self, time: Int) -> Bool { @first <= time <= @last }
 
+pub fn Window.plus(self, seconds: Int) -> Window {
+  Window { first: @first + seconds, last: @last + seconds }
+}
+
 pub type Windows { pub readonly all: List<Window> }
   claim every window in @all { window.first <= window.last }
 
