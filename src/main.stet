@@ -7,6 +7,7 @@ import ./log_file
 import ./options { Options }
 import ./outages
 import ./placement { Contradiction, Evidence }
+import ./repaired_log
 import ./report
 import ./review { Review }
 import ./rows { Remark }
@@ -48,7 +49,8 @@ fn stop(code: u8, message: Str) -> u8 {
 fn main() -> u8 {
   given = cli.read<Options>("fridge-log") catch e { return cli.report(e) }
   found = review_files(given) catch e { return stop(2, e.message) }
-  io.write_stdout(report.text(found)) catch e { return stop(2, "the output is incomplete: {e}") }
+  output = if given.readings { repaired_log.csv(found) } else { report.text(found) }
+  io.write_stdout(output) catch e { return stop(2, "the output is incomplete: {e}") }
 
   rejected = found.log.rejected.size
   if rejected == 0 {

@@ -51,6 +51,23 @@ test "the whole report" with scenarios {
   })
 }
 
+test "the repaired readings keep their order and spacing" with scenarios {
+  expected = """
+    line,piece,logger_clock,earliest,latest,temperature
+    2,1,2026-03-02 08:00,2026-03-02 08:00,2026-03-02 08:00,4
+    3,1,2026-03-02 08:30,2026-03-02 08:30,2026-03-02 08:30,5
+    4,1,2026-03-02 09:00,2026-03-02 09:00,2026-03-02 09:00,5
+    5,2,2000-01-01 00:00,2026-03-02 09:00,2026-03-02 12:30,11
+    6,2,2000-01-01 00:30,2026-03-02 09:30,2026-03-02 13:00,9
+    7,2,2000-01-01 01:00,2026-03-02 10:00,2026-03-02 13:30,6
+    8,2,2000-01-01 01:30,2026-03-02 10:30,2026-03-02 14:00,5
+
+    """
+  with_tool(() => {
+    expect run_command("{usual} --readings") == CommandResult { stdout: expected }
+  })
+}
+
 test "evidence settles whether the warm hour was in the period" with scenarios {
   with_tool(() => {
     morning = "{usual} --to '2026-03-02 12:00'"

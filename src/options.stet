@@ -24,6 +24,7 @@ pub data Options {
   format: Text?,  // strptime's format for the log's stamps
   slack: Duration = 10m,  // how far off a check's or an outage's time may be
   tolerance: Celsius = 2,  // how many degrees a check may differ from the logger
+  readings: Bool,  // print each reading's real time as CSV, in place of the report
 }
   where low <= high, "--low is above --high",
     tolerance >= 0, "--tolerance is below 0",
