@@ -38,6 +38,11 @@ test "a line with no temperature still shows a reset" {
   expect log.rejected == [Remark { line: 3, message: "the temperature can't be read" }]
 }
 
+test "a torn line that could hide a reset ends the piece" {
+  text = "time,temperature\n2000-01-01 00:00,5\n20\n2000-01-01 00:10,5\n20\n2000-01-01 00:30,5\n"
+  expect lines_by_piece(parse(text, none, logger)) == [[2], [4, 6]]
+}
+
 test "a log is refused if it has no header, or goes back without a reset" {
   expect parse(each("", "2026-03-02 10:00,5\n", "time\n1\n"), none, logger) fails Remark {
     line: 1,

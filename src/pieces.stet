@@ -61,14 +61,19 @@ pub table Refusal | message: Str {
   backward        | "the clock goes back, but not to its factory date (see --factory)"
 }
 
-// Whether a stamp from a clock in this state begins a new piece after `current`.
-fn begins_piece(current: Piece, stamp: Stamp, clock: ClockState, logger: Logger) -> Bool {
+// Whether a reading from a clock in this state begins a new piece after `current`.
+fn begins_piece(current: Piece, reading: Reading, clock: ClockState, logger: Logger) -> Bool {
   if clock != current.clock { return true }
 
-  previous = current.last().stamp
+  (previous, stamp) = (current.last().stamp, reading.stamp)
   if stamp > previous {
     if current.offset(stamp) > logger.downloaded - logger.started { fail Refusal.out_of_reach }
-    return false
+
+    // If the lines just after a reset were lost, its stamps may never be seen to go back.
+    lost = reading.line - current.last().line - 1
+    return clock == :reset
+      and lost > 0
+      and (stamp - logger.factory).ceil_div(lost + 1) <= logger.interval
   }
 
   if clock == :reset and stamp < logger.factory + day { return true }
@@ -81,7 +86,7 @@ pub fn add_reading(edit pieces: List<Piece>, reading: Reading, logger: Logger) {
   claim if fails { pieces == old pieces } else { is_appended(old pieces, reading, pieces) }
 
   clock = logger.clock_state(reading.stamp) else fail Refusal.out_of_reach
-  if pieces.is_empty() or begins_piece(pieces[pieces.size - 1], reading.stamp, clock, logger) {
+  if pieces.is_empty() or begins_piece(pieces[pieces.size - 1], reading, clock, logger) {
     pieces.push(Piece { clock, readings: [reading] })
   } else {
     pieces[pieces.size - 1].readings.push(reading)

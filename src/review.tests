@@ -41,9 +41,7 @@ fn real(minute: Int) -> Int { started + 60 * minute }
 // The temperature only changes as a reading is taken, since no log could show any other change.
 fn Clinic.run_a_minute(edit self, degrees: Int) {
   if @uptime % interval == 0 {
-    // Without its first line, a reset can look just like a clock that ran on.
-    is_torn = @is_tearing and @uptime > 0
-    @log.add(if is_torn { "20\n" } else { "{stamps.show(@shown)},{degrees}\n" })
+    @log.add(if @is_tearing { "20\n" } else { "{stamps.show(@shown)},{degrees}\n" })
     @is_tearing = false
     @line_times.push(@fridge.size)
     @fridge.push(degrees)
@@ -64,7 +62,11 @@ fn Clinic.live(edit self, spell: Spell) {
     :cut(length, is_written) => {
       end = stamps.show(real(now + length + spell.error))
       if is_written { @outage_sheet.add("{written},{end}\n") }
-      @fridge.grow_by(length, spell.degrees + length / 10)
+
+      // As the README assumes, the last reading holds until the next is due.
+      held = min(length, (-@uptime).floor_mod(interval))
+      @fridge.grow_by(held, @fridge[now - 1])
+      @fridge.grow_by(length - held, spell.degrees + length / 10)
       (@shown, @uptime) = (factory, 0)
     }
     :check_clock => @check_sheet.add("{written},,{stamps.show(@shown)}\n")
