@@ -13,7 +13,7 @@ pub fn LogFile.lost_at_ends(self) -> Int {
   })
 }
 
-fn parse_reading(row: Row, format: Text?) -> Reading {
+fn parse_reading(row: Row, format: Text?, lost_before: Size) -> Reading {
   cells = row.cells()
   parsed = match format {
     some(custom) => Calendar.parse(cells[0], custom)
@@ -21,14 +21,14 @@ fn parse_reading(row: Row, format: Text?) -> Reading {
   }
 
   stamp = parsed else fail row.remark("the stamp is impossible, or not in the log's format")
-  Reading { line: row.line, stamp, celsius: temperature.parse(cells[1]) }
+  Reading { line: row.line, stamp, celsius: temperature.parse(cells[1]), lost_before }
 }
 
 // `format` is strptime's, or none for the standard one. A bad line is rejected by itself.
 pub fn parse(contents: [u8], format: Text?, logger: Logger) -> LogFile {
-  var log = LogFile {}
-  for row in rows.read(contents, ["time", "temperature"]) {
-    reading = parse_reading(row, format) catch remark {
+  var log = LogFile {}, after_last_kept = 0
+  for at, row in rows.read(contents, ["time", "temperature"]) {
+    reading = parse_reading(row, format, at - after_last_kept) catch remark {
       log.rejected.push(remark)
       continue
     }
@@ -40,6 +40,7 @@ pub fn parse(contents: [u8], format: Text?, logger: Logger) -> LogFile {
       continue
     }
 
+    after_last_kept = at + 1
     if reading.celsius is none {
       log.rejected.push(row.remark("the temperature can't be read"))
     }

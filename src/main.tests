@@ -129,9 +129,19 @@ test "a rejected line is listed, and the exit code is 1" with scenarios {
     write_file("log", log.replace("03-02 08:30", "02-30 08:30"))
     outcome = run_command(usual)
     expect outcome.exit_code == 1 and outcome.stderr == "fridge-log: rejected 1 line of the log\n"
-    expect outcome.stdout.contains("at least 60 min, at most 300 min")
-    expect outcome.stdout.contains("30 min  UNKNOWN       piece 1, no reading")
+    expect outcome.stdout.contains("at least 60 min, at most 330 min")
+    expect outcome.stdout.contains("60 min  UNKNOWN       piece 1, no reading")
     expect outcome.stdout.contains("Rejected\nlog line 3: the stamp is impossible")
+  })
+}
+
+test "the time of a rejected line isn't covered by the reading before it" with scenarios {
+  with_tool(() => {
+    write_file(
+      "log",
+      "time,temperature\n2026-03-02 08:00,5\n2026-03-02 08:61,15\n2026-03-02 08:30,5",
+    )
+    expect run_command(usual).stdout.contains("at least 0 min, at most 360 min")
   })
 }
 

@@ -5,7 +5,12 @@ import ./temperature { Celsius }
 const day = 24 * 60 * 60
 
 // A reading with no temperature still shows that the clock was running.
-pub data Reading { line: Int, stamp: Stamp, celsius: Celsius? }
+pub data Reading {
+  line: Int,
+  stamp: Stamp,
+  celsius: Celsius?,
+  lost_before: Size = 0,  // How many lines were rejected since the reading before.
+}
 
 // Whether the logger's clock shows the real time, or counts from its factory date.
 pub type ClockState = set | reset
@@ -70,7 +75,7 @@ fn begins_piece(current: Piece, reading: Reading, clock: ClockState, logger: Log
     if current.offset(stamp) > logger.downloaded - logger.started { fail Refusal.out_of_reach }
 
     // If the lines just after a reset were lost, its stamps may never be seen to go back.
-    lost = reading.line - current.last().line - 1
+    lost = reading.lost_before
     return clock == :reset
       and lost > 0
       and (stamp - logger.factory).ceil_div(lost + 1) <= logger.interval

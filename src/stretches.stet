@@ -7,7 +7,8 @@ import ./temperature { SafeRange, State }
 pub data Stretch { from: Stamp, to: Stamp, state: State }
 
 // Whether the latest reading at `time` is in `state`, is less than `interval` old, and isn't the
-// piece's last, after which the power may have failed at once.
+// piece's last, after which the power may have failed at once. Nor may a rejected line follow it,
+// since that may have been taken at any time.
 spec fn vouches(
   readings: [Reading],
   interval: Int,
@@ -18,6 +19,7 @@ spec fn vouches(
   any i in 0..readings.size - 1 {
     readings[i].stamp <= time < readings[i + 1].stamp
       and time - readings[i].stamp < interval
+      and readings[i + 1].lost_before == 0
       and range.state_of(readings[i].celsius) == state
   }
 }
@@ -59,7 +61,7 @@ pub fn of(piece: Piece, interval: Size, range: SafeRange) -> List<Stretch> {
 
     reading = piece.readings[at - 1]
     next = piece.readings[at].stamp
-    due = reading.stamp + interval
+    due = reading.stamp + if piece.readings[at].lost_before == 0 { interval } else { 0 }
     extend(edit stretches, min(due, next), range.state_of(reading.celsius))
     if due < next { extend(edit stretches, next, :unknown) }
   }
