@@ -4,13 +4,10 @@ import ./rows { Remark, Row }
 import ./stamps { Calendar }
 import ./temperature
 
-pub data LogFile { pieces: List<Piece> = [], rejected: List<Remark> = [] }
-
-// How many rejected lines lie outside every piece. Each may have been a reading at a piece's end.
-pub fn LogFile.lost_at_ends(self) -> Int {
-  @rejected.count(remark => {
-    not @pieces.any(piece => piece.first().line <= remark.line <= piece.last().line)
-  })
+pub data LogFile {
+  pieces: List<Piece> = [],
+  rejected: List<Remark> = [],
+  longest_loss: Size = 0,  // The most lines in a row that gave no reading.
 }
 
 fn parse_reading(row: Row, format: Text?, lost_before: Size) -> Reading {
@@ -26,25 +23,29 @@ fn parse_reading(row: Row, format: Text?, lost_before: Size) -> Reading {
 
 // `format` is strptime's, or none for the standard one. A bad line is rejected by itself.
 pub fn parse(contents: [u8], format: Text?, logger: Logger) -> LogFile {
-  var log = LogFile {}, after_last_kept = 0
-  for at, row in rows.read(contents, ["time", "temperature"]) {
-    reading = parse_reading(row, format, at - after_last_kept) catch remark {
-      log.rejected.push(remark)
-      continue
-    }
-
-    pieces.add_reading(edit log.pieces, reading, logger) catch refusal {
-      // Nothing says whether this line is wrong or those before it, so neither can be trusted.
-      if refusal == :backward { fail row.remark(refusal.message) }
-      log.rejected.push(row.remark(refusal.message))
-      continue
-    }
-
-    after_last_kept = at + 1
-    if reading.celsius is none {
-      log.rejected.push(row.remark("the temperature can't be read"))
-    }
+  var log = LogFile {}, lost = 0
+  for row in rows.read(contents, ["time", "temperature"]) {
+    lost = if log.add_row(row, format, logger, lost) { 0 } else { lost + 1 }
+    log.longest_loss = max(log.longest_loss, lost)
   }
 
   log
+}
+
+// Returns whether the row gave a reading.
+fn LogFile.add_row(edit self, row: Row, format: Text?, logger: Logger, lost_before: Size) -> Bool {
+  reading = parse_reading(row, format, lost_before) catch remark {
+    @rejected.push(remark)
+    return false
+  }
+
+  pieces.add_reading(edit @pieces, reading, logger) catch refusal {
+    // Nothing says whether this line is wrong or those before it, so neither can be trusted.
+    if refusal == :backward { fail row.remark(refusal.message) }
+    @rejected.push(row.remark(refusal.message))
+    return false
+  }
+
+  if reading.celsius is none { @rejected.push(row.remark("the temperature can't be read")) }
+  true
 }

@@ -93,8 +93,9 @@ fn Sighting.starts_for(self, piece: Piece, slack: Int) -> Window {
 fn Placement.pin_all(edit self, log: LogFile, logger: Logger, evidence: Evidence) {
   slack = evidence.margins.slack
 
-  // How long a clock may have run before a piece's first reading, or after its last.
-  reach = logger.interval * (1 + log.lost_at_ends())
+  // How long a clock may have run before a piece's first reading, after its last, or with
+  // every line lost.
+  reach = logger.interval * (1 + log.longest_loss)
 
   var waiting = List<Sighting>()
   for check in evidence.checks {

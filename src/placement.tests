@@ -1,5 +1,3 @@
-import ./rows
-
 const real = 1_000_000_000
 const logger = Logger { factory: 0, started: real, downloaded: real + 100, interval: 10 }
 
@@ -90,7 +88,7 @@ test "a check that fits two pieces is only used once another has settled which" 
 test "a check isn't pinned to one piece if another's lost lines could explain it" {
   var log = log_of([0, 10, 0, 30])
   expect starts_of(place(log, logger, sightings([(50, 25)]))) == [[(0, 15)], [(25, 25)]]
-  log.rejected.push(rows.Remark { line: 9, message: "torn" })
+  log.longest_loss = 1
   expect starts_of(place(log, logger, sightings([(50, 25)]))) == [[(0, 60)], [(10, 70)]]
 }
 

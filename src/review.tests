@@ -105,3 +105,22 @@ test "what really happened is within the bounds" (spells: List<Spell>, a: u8, b:
     }
   }
 }
+
+test "a check of a clock whose every line was torn is no contradiction" {
+  var clinic = Clinic {}
+  history: [(Minutes, Event); 5] = [
+    (1, :tear_next_line),
+    (1, :cut(1, false)),
+    (10, :check_clock),
+    (1, :set_clock),
+    (10, :set_clock),
+  ]
+  for (length, event) in history {
+    clinic.live(Spell { length, degrees: 5, event, error: 0 })
+    if event == :check_clock { clinic.is_tearing = true }
+  }
+
+  review = clinic.review(0, 20)
+  expect review.log.pieces.size == 1 and review.log.longest_loss == 2
+  expect review.placement.notes.map(note => note.source) == [:check(2)]
+}
