@@ -1,0 +1,42 @@
+#!/usr/bin/env python3
+# Runs the built program on a year of readings, one a minute, with a power cut every day.
+import os
+import subprocess
+from datetime import datetime, timedelta
+
+DAYS, POWERED, WARM = 365, 20 * 60, 45
+
+
+def stamp(origin, minutes):
+    return (origin + timedelta(minutes=minutes)).isoformat(" ", "minutes")
+
+
+def real(day, minute):
+    return stamp(datetime(2026, 1, 1), day * 1440 + minute)
+
+
+def shown(minute):
+    return stamp(datetime(2000, 1, 1), minute)
+
+
+with open("log", "w") as log, open("checks", "w") as checks, open("outages", "w") as outages:
+    log.write("time,temperature\n")
+    checks.write("time,temperature,logger_clock\n")
+    outages.write("start,end\n")
+    for day in range(DAYS):
+        log.writelines(f"{shown(m)},{11 if m < WARM else 5}\n" for m in range(POWERED + 1))
+        checks.write(f"{real(day, 480)},5,{shown(480)}\n{real(day, 960)},5,\n")
+        if day % 2 == 0:
+            outages.write(f"{real(day, POWERED)},{real(day + 1, 0)}\n")
+
+command = [os.environ["PROGRAM"], "log", "--checks", "checks", "--outages", "outages"]
+command += ["--started", real(0, 0), "--downloaded", real(DAYS, 0), "--every", "1m", "--slack", "0s"]
+
+report = subprocess.check_output(command, text=True)
+least, greatest = DAYS * WARM, DAYS * (WARM + 1440 - POWERED)
+assert report.endswith(f"at least {least} min, at most {greatest} min\n"), report[-500:]
+
+rows = subprocess.check_output(command + ["--readings"], text=True).splitlines()[1:]
+assert len(rows) == DAYS * (POWERED + 1)
+for index, row in enumerate(rows):
+    assert row.split(",")[3:5] == [real(*divmod(index, POWERED + 1))] * 2, row
