@@ -3,7 +3,7 @@ import ./pieces { Piece, Reading }
 import ./rows { Row }
 import ./stamps { Stamp }
 import ./temperature { Celsius }
-import ./windows { Window }
+import ./windows { Window, Windows }
 
 // At the real `time`, the thermometer read `celsius`, and the logger's clock showed `clock`.
 pub data Check { line: Int, time: Stamp, celsius: Celsius? = none, clock: Stamp? = none }
@@ -43,23 +43,25 @@ pub fn Check.rules_out(
   among: Window,
   interval: Int,
   margins: Margins,
-) -> List<Window> {
-  written = @celsius else return []
+) -> Windows {
+  written = @celsius else return Windows()
   reach = margins.slack + interval
   nearby = piece.readings_between(@time - among.last - reach, @time - among.first + reach)
 
-  var ruled_out = List<Window>(), run_start = 0
-  for at, reading in nearby {
+  // The later a run is in its piece, the earlier the starts that it rules out.
+  var ruled_out = Windows(), run_end = nearby.size - 1
+  for at, reading in reverse nearby {
     side = disagreement(reading, written, margins.tolerance)
-    run_continues = nearby.get(at + 1) is some(next)
-      and next.stamp - reading.stamp <= interval
-      and disagreement(next, written, margins.tolerance) == side
+    run_continues = nearby.get(at - 1) is some(previous)
+      and reading.stamp - previous.stamp <= interval
+      and reading.lost_before == 0
+      and disagreement(previous, written, margins.tolerance) == side
     if run_continues { continue }
 
-    first = @time + margins.slack - piece.offset(reading.stamp) + 1
-    last = @time - margins.slack - piece.offset(nearby[run_start].stamp) - 1
-    if side is not none and first <= last { ruled_out.push(Window { first, last }) }
-    run_start = at + 1
+    first = @time + margins.slack - piece.offset(nearby[run_end].stamp) + 1
+    last = @time - margins.slack - piece.offset(reading.stamp) - 1
+    if side is not none { ruled_out.add(first, last) }
+    run_end = at - 1
   }
 
   ruled_out

@@ -9,7 +9,7 @@ test "checks are read, and a mistake in one refuses the file" {
 }
 
 type Small = Int where 0 <= it <= 3
-data Step { is_late: Bool, celsius: Small? }
+data Step { is_late: Bool, follows_loss: Bool, celsius: Small? }
 
 const degrees: [Celsius; 4] = [0, 1, 2, 3]
 
@@ -22,7 +22,12 @@ fn piece_of(steps: [Step]) -> Piece {
     stamp += if step.is_late { 4 } else { 2 }
     pieces.add_reading(
       edit all,
-      Reading { line, stamp, celsius: step.celsius.map(n => degrees[n]) },
+      Reading {
+        line,
+        stamp,
+        celsius: step.celsius.map(n => degrees[n]),
+        lost_before: if step.follows_loss { 1 } else { 0 },
+      },
       logger,
     )
   }
@@ -35,7 +40,7 @@ fn is_contradicted(piece: Piece, offset: Int) -> Bool {
   before = piece.readings.last_where(reading => reading.stamp <= offset) else return false
   after = piece.readings.first_where(reading => reading.stamp > offset) else return false
   (some(a), some(b)) = (before.celsius, after.celsius) else return false
-  after.stamp - before.stamp == 2 and (min(a, b) > 2 or max(a, b) < 1)
+  after.stamp - before.stamp == 2 and after.lost_before == 0 and (min(a, b) > 2 or max(a, b) < 1)
 }
 
 test "a start is ruled out just when every moment of the check is contradicted" (
@@ -50,7 +55,7 @@ test "a start is ruled out just when every moment of the check is contradicted" 
     expected = seconds.all(second => is_contradicted(piece, second - start))
     for among in [Window { first: 0, last: 24 }, Window { first: start, last: start }] {
       ruled_out = check.rules_out(piece, among, 2, Margins { slack, tolerance: 0.5 })
-      expect ruled_out.any(window => window.has(start)) == expected
+      expect ruled_out.all.any(window => window.has(start)) == expected
     }
   }
 }

@@ -16,7 +16,8 @@ test "the starts that are left are exactly those of some placement" (drawn: List
 
   var bounds = samples.map(sample => Bound {
     length: sample.length,
-    starts: Windows.between(0, 14 - sample.length).without(sample.ruled_out.0, sample.ruled_out.1),
+    starts: Windows.between(0, 14 - sample.length)
+      .without(Windows.between(sample.ruled_out.0, sample.ruled_out.1)),
   })
 
   expect tighten(edit bounds) == not placements.is_empty()

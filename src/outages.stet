@@ -1,7 +1,7 @@
 // Known power cuts. A cut resets the clock, so no piece can span one.
 import ./rows
 import ./stamps { Stamp }
-import ./windows { Window }
+import ./windows { Windows }
 
 pub data Outage { line: Int, start: Stamp, end: Stamp }
 
@@ -15,15 +15,15 @@ pub fn parse(contents: [u8]) -> List<Outage> {
 }
 
 // The starts at which a piece would overlap this outage, even if its times are off by `slack`.
-pub fn Outage.rules_out(self, length: Size, slack: Size) -> Window {
+pub fn Outage.rules_out(self, length: Size, slack: Size) -> Windows {
   // A piece that really came before or after the cut is never ruled out.
   claim every start: Int, off: Int, on: Int {
     if off <= @start + slack and on >= @end - slack and (start + length <= off or start >= on) {
-      start < result.first or start > result.last
+      not result.holds(start)
     }
   }
 
-  Window { first: @start + slack - length + 1, last: @end - slack - 1 }
+  Windows.between(@start + slack - length + 1, @end - slack - 1)
 }
 
 test "outages are read, and a mistake in one refuses the file" {

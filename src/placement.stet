@@ -30,7 +30,7 @@ pub fn place(log: LogFile, logger: Logger, evidence: Evidence) -> Placement {
 
   for outage in evidence.outages {
     placement.rule_out(log.pieces, :outage(outage.line), (_, bound) => {
-      [outage.rules_out(bound.length, evidence.margins.slack)]
+      outage.rules_out(bound.length, evidence.margins.slack)
     })
   }
 
@@ -58,22 +58,22 @@ fn Placement.rule_out(
   edit self,
   pieces: [Piece],
   source: Source,
-  ruled_out: fn(Piece, Bound) -> List<Window>,
+  ruled_out: fn(Piece, Bound) -> Windows,
 ) {
   var has_changed = false
   for at, piece in pieces {
-    for window in ruled_out(piece, @bounds[at]) {
-      if not @bounds[at].starts.overlaps(window) { continue }
+    cuts = ruled_out(piece, @bounds[at])
+    if cuts.is_empty() { continue }
 
-      match piece.clock {
-        :set => @notes.push(Note {
-          source,
-          message: "disagrees with piece {at + 1}, whose clock was set",
-        })
-        :reset => {
-          @bounds[at].starts = @bounds[at].starts.without(window.first, window.last)
-          has_changed = true
-        }
+    left = @bounds[at].starts.without(cuts)
+    if left == @bounds[at].starts { continue }
+
+    match piece.clock {
+      :set =>
+        @notes.push(Note { source, message: "disagrees with piece {at + 1}, whose clock was set" })
+      :reset => {
+        @bounds[at].starts = left
+        has_changed = true
       }
     }
   }

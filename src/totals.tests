@@ -36,7 +36,7 @@ fn compare_with_every_placement(samples: [Sample], period: Period) {
   var bounds = samples.map(sample => Bound {
     length: sample.seconds.size,
     starts: Windows.between(0, end - sample.seconds.size)
-      .without(sample.ruled_out.0, sample.ruled_out.1),
+      .without(Windows.between(sample.ruled_out.0, sample.ruled_out.1)),
   })
 
   if not order.tighten(edit bounds) { return }

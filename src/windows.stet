@@ -11,12 +11,17 @@ pub fn Window.plus(self, seconds: Int) -> Window {
 
 pub type Windows { pub readonly all: List<Window> }
   claim every window in @all { window.first <= window.last }
+  claim every j in 0..@all.size {
+    every i in 0..j { @all[i].last < @all[j].first }
+  }
 
 pub spec fn Windows.holds(self, time: Int) -> Bool { in_some(@all, time) }
 
 spec fn in_some(windows: [Window], time: Int) -> Bool {
   any window in windows { window.first <= time <= window.last }
 }
+
+pub fn Windows.new() -> Windows { Windows { all: [] } }
 
 pub fn Windows.between(first: Int, last: Int) -> Windows {
   claim every time: Int { result.holds(time) == (first <= time <= last) }
@@ -37,7 +42,7 @@ pub fn Windows.earliest(self) -> Int {
     if @holds(time) { result <= time }
   }
 
-  @all.map(window => window.first).min() else panic("there is a window")
+  @all[0].first
 }
 
 pub fn Windows.latest(self) -> Int {
@@ -47,19 +52,22 @@ pub fn Windows.latest(self) -> Int {
     if @holds(time) { time <= result }
   }
 
-  @all.map(window => window.last).max() else panic("there is a window")
+  @all[@all.size - 1].last
 }
 
 pub fn Windows.hull(self) -> Window { Window { first: @earliest(), last: @latest() } }
 
-fn add_unless_empty(edit windows: List<Window>, first: Int, last: Int) {
-  proved require every window in windows { window.first <= window.last }
-  claim every window in windows { window.first <= window.last }
+fn Windows.ends_before(self, time: Int) -> Bool { @is_empty() or @all[@all.size - 1].last < time }
+
+// Adds the times from `first` to `last`, if there are any, after those that it has.
+pub fn Windows.add(edit self, first: Int, last: Int) {
+  require first > last or @ends_before(first)
+  claim @all == if first <= last { old @all + [Window { first, last }] } else { old @all }
   claim every time: Int {
-    in_some(windows, time) == (in_some(old windows, time) or first <= time <= last)
+    @holds(time) == ((old self).holds(time) or first <= time <= last)
   }
 
-  if first <= last { windows.push(Window { first, last }) }
+  if first <= last { @all.push(Window { first, last }) }
 }
 
 pub fn Windows.within(self, first: Int, last: Int) -> Windows {
@@ -67,36 +75,61 @@ pub fn Windows.within(self, first: Int, last: Int) -> Windows {
     result.holds(time) == (@holds(time) and first <= time <= last)
   }
 
-  var kept = List<Window>()
+  var kept = Windows()
   for at, window in @all {
-    invariant every each_kept in kept { each_kept.first <= each_kept.last }
+    invariant at == @all.size or kept.ends_before(@all[at].first)
     invariant every time: Int {
-      in_some(kept, time) == (in_some(@all[..at], time) and first <= time <= last)
+      kept.holds(time) == (in_some(@all[..at], time) and first <= time <= last)
     }
 
-    add_unless_empty(edit kept, max(window.first, first), min(window.last, last))
+    kept.add(max(window.first, first), min(window.last, last))
   }
 
-  Windows { all: kept }
+  kept
 }
 
-pub fn Windows.without(self, first: Int, last: Int) -> Windows {
+// Takes all the cuts in one pass, since a noisy log can give thousands of them, and of windows.
+pub fn Windows.without(self, cuts: Windows) -> Windows {
   claim every time: Int {
-    result.holds(time) == (@holds(time) and not (first <= time <= last))
+    result.holds(time) == (@holds(time) and not cuts.holds(time))
   }
 
-  if first > last { return self }
-
-  var kept = List<Window>()
+  var kept = Windows()
   for at, window in @all {
-    invariant every each_kept in kept { each_kept.first <= each_kept.last }
+    invariant at == @all.size or kept.ends_before(@all[at].first)
     invariant every time: Int {
-      in_some(kept, time) == (in_some(@all[..at], time) and not (first <= time <= last))
+      kept.holds(time) == (in_some(@all[..at], time) and not cuts.holds(time))
     }
 
-    add_unless_empty(edit kept, window.first, min(window.last, first - 1))
-    add_unless_empty(edit kept, max(window.first, last + 1), window.last)
+    kept.add_uncut(window, cuts)
   }
 
-  Windows { all: kept }
+  kept
+}
+
+fn Windows.add_uncut(edit self, window: Window, cuts: Windows) {
+  proved require window.first <= window.last, @ends_before(window.first)
+  claim every kept in @all { kept.last <= window.last }
+  claim every time: Int {
+    @holds(time)
+      == ((old self).holds(time) or (window.first <= time <= window.last and not cuts.holds(time)))
+  }
+
+  var next = window.first, at = cuts.all.partition_point(cut => cut.last < window.first)
+  while at < cuts.all.size and cuts.all[at].first <= window.last {
+    invariant 0 <= at <= cuts.all.size and next >= window.first
+    invariant every kept in @all { kept.last < next and kept.last <= window.last }
+    invariant every i in 0..cuts.all.size { (cuts.all[i].last < next) == (i < at) }
+    invariant every time: Int {
+      @holds(time)
+        == ((old self).holds(time)
+          or (window.first <= time <= window.last and time < next and not cuts.holds(time)))
+    }
+
+    @add(next, cuts.all[at].first - 1)
+    next = cuts.all[at].last + 1
+    at += 1
+  }
+
+  @add(next, window.last)
 }

@@ -5,13 +5,16 @@ test "windows agree with a plain list of times, and stay in order" (
   first: Time,
   last: Time,
 ) {
-  var windows = Windows.between(0, 20), model = List.filled_by(21, time => time)
+  var uncut = Windows.between(0, 20), model = List.filled_by(21, time => time)
   for (from, to) in cuts {
-    windows = windows.without(from, to)
+    uncut = uncut.without(Windows.between(from, to))
     model.retain(time => time < from or time > to)
   }
 
-  windows = windows.within(first, last)
+  // Taking away all that was cut, at once, has to give the same.
+  expect Windows.between(0, 20).without(Windows.between(0, 20).without(uncut)) == uncut
+
+  windows = uncut.within(first, last)
   model.retain(time => first <= time <= last)
 
   var times = List<Int>()
