@@ -39,7 +39,11 @@ fn review_files(given: Options) -> Review {
   if given.outages is some(file) { evidence.outages = parse_file(file, outages.parse) }
   if given.checks is some(file) { evidence.checks = parse_file(file, checks.parse) }
 
-  Review(setup, log, evidence) catch e { fail Failure { message: explain(e) } }
+  // Rejected lines may be the real cause, as they are when --format or --factory is wrong.
+  hint = log.rejected.first()
+      .map(first => "; also, log line {first.line} was rejected: {first.message}")
+    else ""
+  Review(setup, log, evidence) catch e { fail Failure { message: explain(e) + hint } }
 }
 
 fn stop(code: u8, message: Str) -> u8 {

@@ -154,7 +154,7 @@ test "bad options get no report" with scenarios {
     ("--every 0s", "--every has to be above 0"),
     ("--slack 1500ms", "--slack needs a whole number"),
     ("--low 9", "--low is above --high"),
-    ("--tolerance -1", "--tolerance is below 0"),
+    ("--tolerance -1", "--tolerance must be 0 to 500"),
     ("--format %s", "--format can't have"),
   )
   with_tool(() => {
@@ -172,5 +172,9 @@ test "bad files and contradictions get no report" with scenarios {
 
     write_file("outages", "start,end\n2026-03-02 09:00,2026-03-02 13:00\n")
     expect run_command("{usual} --outages outages") == refusal(explain(:evidence(:outage(2))))
+
+    write_file("checks", "time,temperature,logger_clock\n2026-03-02 10:45,,2000-01-01 05:00\n")
+    wrong_factory = run_command("{usual} --checks checks --factory 1970-01-01")
+    expect wrong_factory.exit_code == 2 and wrong_factory.stderr.contains("log line 5 was rejected")
   })
 }

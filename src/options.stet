@@ -7,6 +7,8 @@ import ./stamps { Calendar, Stamp }
 import ./temperature { Celsius, SafeRange }
 import ./totals { Period }
 
+pub type Tolerance = temperature.Degrees where 0 <= it <= 500
+
 // Puts a fridge logger's readings back on the real timeline after power cuts reset its clock.
 // Write each TIME as "2026-03-01 08:30", in the clinic's own time.
 pub data Options {
@@ -23,18 +25,16 @@ pub data Options {
   factory: time.Date = time.Date { year: 2000, month: 1, day: 1 },  // the date after a reset
   format: Text?,  // strptime's format for the log's stamps
   slack: Duration = 10m,  // how far off a check's or an outage's time may be
-  tolerance: Celsius = 2,  // how many degrees a check may differ from the logger
+  tolerance: Tolerance = 2,  // how many degrees a check may differ from the logger
   readings: Bool,  // print each reading's real time as CSV, in place of the report
-}
-  where low <= high, "--low is above --high",
-    tolerance >= 0, "--tolerance is below 0",
-    interval > 0s, "--every has to be above 0"
+} where low <= high, "--low is above --high", interval > 0s, "--every has to be above 0"
 
 pub Options is cli.Cli {
   log as "LOG",
   started as "--started TIME",
   downloaded as "--downloaded TIME",
-  interval as "--every",
+  interval as "--every LENGTH",
+  slack as "--slack LENGTH",
   from as "--from TIME",
   to as "--to TIME",
   factory as "--factory DATE",

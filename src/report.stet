@@ -5,7 +5,7 @@ import ./review { Review }
 import ./stamps { show, show_minutes }
 import ./temperature { Celsius }
 import ./timeline { Basis }
-import ./windows { Window }
+import ./windows { Window, Windows }
 
 pub fn text(review: Review) -> Text {
   sections = [
@@ -38,8 +38,7 @@ fn piece_table(review: Review) -> Text {
   var rows: List<List<Text>> = [["Piece", "Log lines", "Clock", "Lasts", "Really began"]]
   for at, piece in review.log.pieces {
     lines = "{piece.first().line}-{piece.last().line}"
-    for index, window in review.placement.bounds[at].starts.all {
-      began = show_window(window, time => show(time))
+    for index, began in show_starts(review.placement.bounds[at].starts) {
       rows.push(
         if index == 0 {
           ["{at + 1}", lines, piece.clock.name, show_minutes(piece.length()), began]
@@ -68,6 +67,21 @@ fn timeline_table(review: Review) -> Text {
   }
 
   unicode.format_table(rows, [:left, :left, :right])
+}
+
+// A long list of windows would bury the rest of the report.
+fn show_starts(starts: Windows) -> List<Text> {
+  if starts.all.size <= 5 {
+    return starts.all.map(window => show_window(window, time => show(time)))
+  }
+
+  ["{show_window(starts.hull(), time => show(time))}, in {starts.all.size} separate windows"]
+}
+
+test "many windows are summed up in one line" {
+  var starts = Windows()
+  for hour in 0..6 { starts.add(3600 * hour, 3600 * hour + 60) }
+  expect show_starts(starts) == ["1970-01-01 00:00 to 1970-01-01 05:01, in 6 separate windows"]
 }
 
 fn show_window(window: Window, show_end: fn(Int) -> Text) -> Text {
