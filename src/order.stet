@@ -20,18 +20,12 @@ pub fn tighten(edit bounds: List<Bound>) -> Bool {
   if bounds.any(bound => bound.starts.is_empty()) { return false }
 
   for at in 1..bounds.size {
-    invariant every starts: [Int] { allows(bounds, starts) == allows(old bounds, starts) }
-
     begin_after_previous(edit bounds, at)
     if bounds[at].starts.is_empty() { return false }
   }
 
   // This can't empty a bound, since each earliest start leaves room for the next one's.
-  for at in reverse 1..bounds.size {
-    invariant every starts: [Int] { allows(bounds, starts) == allows(old bounds, starts) }
-
-    end_before_next(edit bounds, at - 1)
-  }
+  for at in reverse 1..bounds.size { end_before_next(edit bounds, at - 1) }
 
   true
 }

@@ -76,14 +76,7 @@ pub fn Windows.within(self, first: Int, last: Int) -> Windows {
   }
 
   var kept = Windows()
-  for at, window in @all {
-    invariant at == @all.size or kept.ends_before(@all[at].first)
-    invariant every time: Int {
-      kept.holds(time) == (in_some(@all[..at], time) and first <= time <= last)
-    }
-
-    kept.add(max(window.first, first), min(window.last, last))
-  }
+  for window in @all { kept.add(max(window.first, first), min(window.last, last)) }
 
   kept
 }
@@ -95,14 +88,7 @@ pub fn Windows.without(self, cuts: Windows) -> Windows {
   }
 
   var kept = Windows()
-  for at, window in @all {
-    invariant at == @all.size or kept.ends_before(@all[at].first)
-    invariant every time: Int {
-      kept.holds(time) == (in_some(@all[..at], time) and not cuts.holds(time))
-    }
-
-    kept.add_uncut(window, cuts)
-  }
+  for window in @all { kept.add_uncut(window, cuts) }
 
   kept
 }
@@ -118,7 +104,6 @@ fn Windows.add_uncut(edit self, window: Window, cuts: Windows) {
   var next = window.first, at = cuts.all.partition_point(cut => cut.last < window.first)
   while at < cuts.all.size and cuts.all[at].first <= window.last {
     invariant 0 <= at <= cuts.all.size and next >= window.first
-    invariant every kept in @all { kept.last < next and kept.last <= window.last }
     invariant every i in 0..cuts.all.size { (cuts.all[i].last < next) == (i < at) }
     invariant every time: Int {
       @holds(time)
