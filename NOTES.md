@@ -1,6 +1,7 @@
 # Notes
 
 ## Open questions
+- **How many readings can a logger miss without leaving a line?** Taken as any number, except just after a reset. If the log could hide a whole run of the clock, of any length, hardly any check of the clock could be used. So rules 5 and 6 can't cover the resets that README.md lists under "What it can't see".
 - **What does a handwritten check hold?** The spec doesn't say. Here it has the real time, with a temperature, or what the logger's clock showed, or both.
 - **Is every power cut on the list of outages?** Taken as no. A piece never spans a listed outage, but a reset needn't match one.
 - **Does the logger record during a cut?** Taken as no, since it loses its clock.
@@ -18,13 +19,12 @@
 - A stamp from `--started` to `--downloaded` is from a set clock. One from the factory date to halfway to `--started` is from a reset clock. Any other is rejected, as is one that would make a piece longer than the log.
 - The factory date has to be more than twice the log's length, plus two days, before `--started`, so that the two kinds can't be confused.
 - A piece begins where the clock changes between set and reset, and where a reset clock goes back to, or repeats, a time on the factory date. It also begins after rejected lines that could hide a reset.
-- A reset that leaves neither a step back nor a rejected line can't be seen. Clock drift isn't allowed for.
 - Any other repeated stamp is rejected. Any other step back refuses the whole log, since either line could be the wrong one.
 - A temperature that isn't a number from -273.15 to 500, with at most four decimal places, is listed as rejected. Its stamp still counts for splitting.
 - Both ends of the safe range are in range, and too cold is as out of range as too warm.
 - A line that can't be read in the checks or the outages refuses the run.
-- An outage or a written temperature that disagrees with a set clock's piece gets a note. One that leaves a reset piece nowhere to go refuses the run, and so does a `logger_clock` that no piece can have shown.
-- A `logger_clock` is left out, with a note, if it fits several pieces or could be from a run that left no reading. One written before `--started` or after `--downloaded` is ignored.
+- An outage or a written temperature that disagrees with a set clock's piece gets a note. One that leaves a reset piece nowhere to go refuses the run, and so does a `logger_clock` that no piece can have shown, however many readings it missed.
+- A `logger_clock` is left out, with a note, if it fits several pieces, could be from a run that left no reading, or is far from its piece's readings. Far is more than one interval, plus one for each of the most lines rejected in a row. One written before `--started` or after `--downloaded` is ignored.
 - A written temperature that's out of range gets a note, and adds no minutes.
 - A gap's printed length is a safe bound, and may be wider than any placement gives.
 - `--format` has to give the date, the hour and the minute, and can't name a time zone.

@@ -53,6 +53,13 @@ A time in the checks or the outages may be off by `--slack` (10 minutes).
 
 The exit code is 0 for a report, even of a warm fridge, and 1 for a report with rejected lines. It's 2 if there's no report, because of a bad option or file, or evidence that contradicts itself.
 
+## What it can't see
+A logger may miss any number of readings, and checks of its clock allow for that. But a reset has to leave a trace, and these may not:
+- A reset after which the stamps don't step back, if it left no rejected line, or if the logger then missed more than one reading without leaving a line. Two pieces are then taken for one.
+- A reset whose clock never gave a whole reading, if it missed more than one without leaving a line. A check of that clock may then be taken for another piece's.
+
+The bounds can be wrong in those cases. Clock drift isn't allowed for either.
+
 ## What's proved
 - A moment of a piece is marked in range exactly when a reading in range stands for it, and likewise out of range. All the rest of the piece is marked unknown.
 - Splitting keeps each reading that it accepts, unchanged and in order, and a piece's stamps always rise. Which lines it accepts, and where it splits, are only tested.
@@ -63,5 +70,5 @@ The exit code is 0 for a report, even of a warm fridge, and 1 for a report with 
 ## What's only tested
 - The C code, against Stet's own calendar and a list of impossible stamps.
 - That the least and the greatest are those of the best and the worst placement, against a list of every placement of small logs.
-- The use of checks, and the review as a whole, on generated histories of cuts, checks and torn lines: each reading's true time, and the true time out of range, have to be within the bounds.
+- The use of checks, and the review as a whole, on generated histories of cuts, checks, torn lines and missed readings: each reading's true time, and the true time out of range, have to be within the bounds.
 - Reading the files and printing, including the spacing of the printed readings. test/year.py runs a year of readings, one a minute, whose report takes about half a second.

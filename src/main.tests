@@ -84,6 +84,31 @@ test "evidence settles whether the warm hour was in the period" with scenarios {
   })
 }
 
+// The first piece really began at 08:00, missed its 01:00 reading, and lost power at 09:20.
+test "a check after a missed reading doesn't pin the next piece" with scenarios {
+  missed = """
+    time,temperature
+    2000-01-01 00:00,5
+    2000-01-01 00:30,5
+    2000-01-01 00:00,5
+    2000-01-01 00:30,5
+    2000-01-01 01:00,5
+    2000-01-01 01:30,5
+    """
+  with_tool(() => {
+    write_file("log", missed)
+    write_file("checks", "time,temperature,logger_clock\n2026-03-02 09:10,,2000-01-01 01:10\n")
+    times = "--started '2026-03-02 06:00' --downloaded '2026-03-02 17:00' --every 30m"
+    printed = run_command("log {times} --checks checks").stdout
+    expect printed.contains("reset  90 min  2026-03-02 06:30 to 2026-03-02 15:30\n")
+    expect printed.ends_with("Notes\nchecks line 2: clock not used: it fits more than one piece\n")
+
+    // The second piece really began at 11:00, so only half an hour is known to have been cold.
+    morning = run_command("log {times} --checks checks --to '2026-03-02 10:00'").stdout
+    expect morning.contains("at least 0 min, at most 240 min")
+  })
+}
+
 test "a log with no readings leaves the whole period unknown" with scenarios {
   with_tool(() => {
     write_file("log", "time,temperature\n")

@@ -84,17 +84,35 @@ fn Placement.rule_out(
 // A check of the logger's clock, which showed `shown` at the real `time`.
 data Sighting { source: Source, time: Stamp, shown: Stamp }
 
-fn Sighting.starts_for(self, piece: Piece, slack: Int) -> Window {
-  start = @time - piece.offset(@shown)
-  Window { first: start - slack, last: start + slack }
+// The starts at which this may have been a sighting of the clock of piece `at`. That clock may have
+// run at any time between the pieces on either side, since a logger can miss readings.
+fn Sighting.starts_for(self, pieces: [Piece], bounds: [Bound], at: Int, slack: Int) -> Window {
+  var seen = Window { first: @time - slack, last: @time + slack }
+  if bounds.get(at - 1) is some(previous) {
+    seen.first = max(seen.first, previous.starts.earliest() + previous.length)
+  }
+
+  if bounds.get(at + 1) is some(next) { seen.last = min(seen.last, next.starts.latest()) }
+
+  seen.plus(-pieces[at].offset(@shown))
+}
+
+// Why a check of the clock wasn't used.
+table Doubt   | reason: Str {
+  just_reset  | "the power may have failed again before any reading"
+  several_fit | "it fits more than one piece"
+  no_reading  | "the log has no reading near it"
+}
+
+fn Placement.leave_out(edit self, source: Source, doubt: Doubt) {
+  @notes.push(Note { source, message: "clock not used: {doubt.reason}" })
 }
 
 // Applies the checks of the logger's clock.
 fn Placement.pin_all(edit self, log: LogFile, logger: Logger, evidence: Evidence) {
   slack = evidence.margins.slack
 
-  // How long a clock may have run before a piece's first reading, after its last, or with
-  // every line lost.
+  // How long a clock can run with no reading, if it has missed at most one without leaving a line.
   reach = logger.interval * (1 + log.longest_loss)
 
   var waiting = List<Sighting>()
@@ -104,11 +122,10 @@ fn Placement.pin_all(edit self, log: LogFile, logger: Logger, evidence: Evidence
     if is_right or not (logger.started <= check.time <= logger.downloaded) { continue }
 
     source = Source.check(check.line)
-    if 0 <= shown - logger.factory < reach {
-      @notes.push(Note {
-        source,
-        message: "clock not used: the power may have failed again before any reading",
-      })
+    if shown < logger.factory { fail Contradiction.evidence(source) }
+
+    if shown - logger.factory <= reach {
+      @leave_out(source, :just_reset)
     } else {
       waiting.push(Sighting { source, time: check.time, shown })
     }
@@ -125,27 +142,29 @@ fn Placement.pin_all(edit self, log: LogFile, logger: Logger, evidence: Evidence
     waiting = unsettled
   }
 
-  for sighting in waiting {
-    @notes.push(Note {
-      source: sighting.source,
-      message: "clock not used: it fits more than one piece",
-    })
-  }
+  for sighting in waiting { @leave_out(sighting.source, :several_fit) }
 }
 
 // Every reset clock shows the same stamps, so this returns false if several pieces fit.
 fn Placement.pin(edit self, pieces: [Piece], sighting: Sighting, reach: Int, slack: Int) -> Bool {
   var found: Int? = none
-  for at, piece in pieces {
-    fits = piece.first().stamp - reach <= sighting.shown <= piece.last().stamp + reach
-      and @bounds[at].starts.overlaps(sighting.starts_for(piece, slack))
-    if not fits { continue }
+  for at, bound in @bounds {
+    if not bound.starts.overlaps(sighting.starts_for(pieces, @bounds, at, slack)) { continue }
     if found is not none { return false }
     found = at
   }
 
   only = found else fail Contradiction.evidence(sighting.source)
-  window = sighting.starts_for(pieces[only], slack)
+
+  // Far from the piece's readings, a slip of the pen is as likely as readings that were missed.
+  if not (pieces[only].first().stamp - reach
+      <= sighting.shown
+      <= pieces[only].last().stamp + reach) {
+    @leave_out(sighting.source, :no_reading)
+    return true
+  }
+
+  window = sighting.starts_for(pieces, @bounds, only, slack)
   @bounds[only].starts = @bounds[only].starts.within(window.first, window.last)
   if not order.tighten(edit @bounds) { panic("every start that was left belongs to a placement") }
   true

@@ -85,22 +85,42 @@ test "a check that fits two pieces is only used once another has settled which" 
   expect starts_of(settled) == [[(35, 35)], [(75, 75)]] and settled.notes.is_empty()
 }
 
-test "a check isn't pinned to one piece if another's lost lines could explain it" {
+test "a check isn't pinned to one piece if readings that another lost could explain it" {
   var log = log_of([0, 10, 0, 30])
-  expect starts_of(place(log, logger, sightings([(50, 25)]))) == [[(0, 15)], [(25, 25)]]
-  log.longest_loss = 1
+  log.longest_loss = each(0, 1)
   expect starts_of(place(log, logger, sightings([(50, 25)]))) == [[(0, 60)], [(10, 70)]]
+
+  // Here it's the second piece whose first readings may have been missed.
+  expect starts_of(place(log_of([0, 40, 40, 50]), logger, sightings([(60, 15)])))
+    == [[(0, 50)], [(40, 90)]]
+}
+
+test "a piece's clock can't be seen once the next has begun, or before the last has ended" {
+  expect starts_of(place(log_of([0, 10, 0, 60]), logger, sightings([(50, 25)])))
+    == [[(0, 15)], [(25, 25)]]
+  expect starts_of(place(log_of([0, 60, 50, 60]), logger, sightings([(40, 20)])))
+    == [[(20, 20)], [(80, 90)]]
+}
+
+test "a check that's far from its piece's readings is left out, unless lost lines explain it" {
+  var log = log_of([0, 30])
+  far = place(log, logger, sightings([(50, 41)]))
+  expect starts_of(far) == [[(0, 70)]]
+  expect far.notes.map(note => note.message) == ["clock not used: the log has no reading near it"]
+
+  log.longest_loss = 1
+  expect starts_of(place(log, logger, sightings([(50, 41)]))) == [[(9, 9)]]
 }
 
 test "a clock that's right, has just restarted or was seen outside the log pins nothing" {
-  seen = each((50, real + 50), (50, 9), (-1, 20), (101, 35))
+  seen = each((50, real + 50), (50, 9), (50, 10), (-1, 20), (101, 35))
   expect starts_of(place(log_of([0, 30]), logger, sightings([seen]))) == [[(0, 70)]]
 }
 
 test "a clock that no piece can have shown is refused" {
-  expect place(log_of([0, 30]), logger, sightings([each((50, 41), (10, 20))])) fails :evidence(
-    :check(2)
-  )
+  expect place(log_of([0, 30]), logger, sightings([
+    each((50, 51), (10, 20), (50, -1)),
+  ])) fails :evidence(:check(2))
   expect place(log_of([real, real + 90]), logger, sightings([(50, real + 20)])) fails :evidence(
     :check(2)
   )

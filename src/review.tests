@@ -14,6 +14,7 @@ const slack = 3
 type Minutes = Int where 1 <= it <= 90
 type WatchError = Int where -slack <= it <= slack
 type Degrees = Int where 0 <= it <= 14
+type Misses = Int where 1 <= it <= 5
 
 // What happens at the end of a spell.
 type Event =
@@ -22,14 +23,23 @@ type Event =
   | check_thermometer
   | set_clock
   | tear_next_line
+  | miss(readings: Misses)  // These leave no line at all.
 
 data Spell { length: Minutes, degrees: Degrees, event: Event, error: WatchError }
+
+// A reset whose clock has yet to give a whole reading.
+data Restart { missed: Int = 0, is_checked: Bool = false }
 
 data Clinic {
   shown: Int = started,  // the logger's clock, in seconds
   uptime: Int = 0,
   is_tearing: Bool = false,
-  fridge: List<Int> = [],  // the temperature in each minute so far
+  to_miss: Int = 0,
+  last_stamp: Int = started,  // of the last whole line,
+  torn: Int = 0,              // and the lines since
+  restart: Restart? = none,
+  has_hidden_reset: Bool = false,  // one of those that README.md says can't be seen
+  fridge: List<Int> = [],          // the temperature in each minute so far
   line_times: List<Int> = [],
   log: Text = "time,temperature\n",
   check_sheet: Text = "time,temperature,logger_clock\n",
@@ -38,12 +48,39 @@ data Clinic {
 
 fn real(minute: Int) -> Int { started + 60 * minute }
 
-// The temperature only changes as a reading is taken, since no log could show any other change.
+fn Clinic.take_reading(edit self, degrees: Int) {
+  if @to_miss > 0 {
+    @to_miss -= 1
+    if edit @restart is some(restart) { restart.missed += 1 }
+    return
+  }
+
+  @line_times.push(@fridge.size)
+  if @is_tearing {
+    @log.add("20\n")
+    (@is_tearing, @torn) = (false, @torn + 1)
+    return
+  }
+
+  @log.add("{stamps.show(@shown)},{degrees}\n")
+  if @restart is some(restart) and @last_stamp < @shown and (@torn == 0 or restart.missed > 1) {
+    @has_hidden_reset = true
+  }
+
+  (@last_stamp, @torn, @restart) = (@shown, 0, none)
+}
+
+// The clock is about to be reset or set, or the log to be downloaded.
+fn Clinic.stop_clock(edit self) {
+  if @restart.take() is some(restart) and restart.is_checked and restart.missed > 1 {
+    @has_hidden_reset = true
+  }
+}
+
+// The temperature only changes as a reading is due, since no log could show any other change.
 fn Clinic.run_a_minute(edit self, degrees: Int) {
   if @uptime % interval == 0 {
-    @log.add(if @is_tearing { "20\n" } else { "{stamps.show(@shown)},{degrees}\n" })
-    @is_tearing = false
-    @line_times.push(@fridge.size)
+    @take_reading(degrees)
     @fridge.push(degrees)
   } else {
     @fridge.push(@fridge[@fridge.size - 1])
@@ -67,12 +104,20 @@ fn Clinic.live(edit self, spell: Spell) {
       held = min(length, (-@uptime).floor_mod(interval))
       @fridge.grow_by(held, @fridge[now - 1])
       @fridge.grow_by(length - held, spell.degrees + length / 10)
-      (@shown, @uptime) = (factory, 0)
+      @stop_clock()
+      (@shown, @uptime, @restart) = (factory, 0, Restart {})
     }
-    :check_clock => @check_sheet.add("{written},,{stamps.show(@shown)}\n")
+    :check_clock => {
+      @check_sheet.add("{written},,{stamps.show(@shown)}\n")
+      if edit @restart is some(restart) { restart.is_checked = true }
+    }
     :check_thermometer => @check_sheet.add("{written},{@fridge[now - 1] + spell.error.sign()},\n")
-    :set_clock => @shown = real(now)
+    :set_clock => {
+      @stop_clock()
+      @shown = real(now)
+    }
     :tear_next_line => @is_tearing = true
+    :miss(readings) => @to_miss = readings
   }
 }
 
@@ -87,9 +132,12 @@ fn Clinic.review(self, from: Int, to: Int) -> Review {
   )
 }
 
-test "what really happened is within the bounds" (spells: List<Spell>, a: u8, b: u8) {
+// `a` and `b` choose the period, in 255ths of the log.
+fn compare_with_truth(spells: [Spell], a: u8, b: u8) {
   var clinic = Clinic {}
   for spell in spells { clinic.live(spell) }
+  clinic.stop_clock()
+  if clinic.has_hidden_reset { return }
 
   from = clinic.fridge.size * min(a, b) / 255
   to = clinic.fridge.size * max(a, b) / 255
@@ -103,6 +151,30 @@ test "what really happened is within the bounds" (spells: List<Spell>, a: u8, b:
       start = real(clinic.line_times[reading.line - 2]) - piece.offset(reading.stamp)
       expect review.placement.bounds[at].starts.all.any(window => window.has(start))
     }
+  }
+}
+
+test "what really happened is within the bounds" (spells: List<Spell>, a: u8, b: u8) {
+  compare_with_truth(spells, a, b)
+}
+
+// Generated histories seldom put a check among the readings that were missed next to a cut.
+test "a check of the clock is safe wherever readings were missed around a cut" {
+  steps: [(Minutes, Event); 5] = [
+    (11, :cut(20, false)),
+    (11, :miss(1)),
+    (1, :miss(3)),
+    (14, :check_clock),
+    (1, :tear_next_line),
+  ]
+  for choice in 0..steps.size.pow(5) {
+    middle = List.filled_by(5, n => steps[choice / steps.size.pow(n) % steps.size])
+    history = [steps[0]] + middle + [(41, :cut(60, false))]
+    compare_with_truth(
+      history.map(((length, event)) => Spell { length, degrees: 5, event, error: 0 }),
+      0,
+      128,
+    )
   }
 }
 
