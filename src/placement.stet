@@ -24,7 +24,16 @@ pub type Contradiction = no_room | evidence(Source)
 // `bounds` has one entry for each piece.
 pub data Placement { bounds: List<Bound>, notes: List<Note> = [] }
 
+// Whether there's a tight bound for each piece, with its length.
+pub spec fn are_bounds_of(bounds: [Bound], pieces: [Piece]) -> Bool {
+  order.is_tight(bounds) and bounds.size == pieces.size and every i in 0..bounds.size {
+    bounds[i].length == pieces[i].last().stamp - pieces[i].first().stamp
+  }
+}
+
 pub fn place(log: LogFile, logger: Logger, evidence: Evidence) -> Placement {
+  claim if succeeds { are_bounds_of(result.bounds, log.pieces) }
+
   var placement = Placement { bounds: log.pieces.map(piece => widest_bound(piece, logger)) }
   if not order.tighten(edit placement.bounds) { fail Contradiction.no_room }
 
@@ -60,8 +69,14 @@ fn Placement.rule_out(
   source: Source,
   ruled_out: fn(Piece, Bound) -> Windows,
 ) {
+  proved require are_bounds_of(@bounds, pieces)
+  claim if succeeds { are_bounds_of(@bounds, pieces) }
+
   var has_changed = false
   for at, piece in pieces {
+    invariant order.same_lengths(@bounds, old @bounds)
+    invariant has_changed or @bounds == old @bounds
+
     cuts = ruled_out(piece, @bounds[at])
     if cuts.is_empty() { continue }
 
@@ -110,6 +125,9 @@ fn Placement.leave_out(edit self, source: Source, doubt: Doubt) {
 
 // Applies the checks of the logger's clock.
 fn Placement.pin_all(edit self, log: LogFile, logger: Logger, evidence: Evidence) {
+  proved require are_bounds_of(@bounds, log.pieces)
+  claim if succeeds { are_bounds_of(@bounds, log.pieces) }
+
   slack = evidence.margins.slack
 
   // How long a clock can run with no reading, if it has missed at most one without leaving a line.
@@ -147,6 +165,9 @@ fn Placement.pin_all(edit self, log: LogFile, logger: Logger, evidence: Evidence
 
 // Every reset clock shows the same stamps, so this returns false if several pieces fit.
 fn Placement.pin(edit self, pieces: [Piece], sighting: Sighting, reach: Int, slack: Int) -> Bool {
+  proved require are_bounds_of(@bounds, pieces)
+  claim if succeeds { are_bounds_of(@bounds, pieces) }
+
   var found: Int? = none
   for at, bound in @bounds {
     if not bound.starts.overlaps(sighting.starts_for(pieces, @bounds, at, slack)) { continue }

@@ -18,9 +18,10 @@ pub data Totals { in_range: Size, out_of_range: Size, unknown: Size }
 pub fn Totals.least_outside(self) -> Int { @out_of_range }
 pub fn Totals.greatest_outside(self) -> Int { @out_of_range + @unknown }
 
-// `pieces` has each piece's stretches, and `bounds` must have been tightened.
+// `pieces` has each piece's stretches.
 pub fn of(pieces: [List<Stretch>], bounds: [Bound], period: Period) -> Totals {
   require pieces.size == bounds.size
+  proved require order.is_tight(bounds)
   claim result.in_range + result.out_of_range + result.unknown == period.to - period.from
 
   // Only time in range is left out of the worst case.

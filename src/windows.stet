@@ -21,6 +21,25 @@ spec fn in_some(windows: [Window], time: Int) -> Bool {
   any window in windows { window.first <= time <= window.last }
 }
 
+// `earliest` and `latest`, for proofs. They're 0 if there are no times.
+pub spec fn Windows.lowest(self) -> Int {
+  claim @is_empty() or @holds(result)
+  claim every time: Int {
+    if @holds(time) { result <= time }
+  }
+
+  if @is_empty() { 0 } else { @all[0].first }
+}
+
+pub spec fn Windows.highest(self) -> Int {
+  claim @is_empty() or @holds(result)
+  claim every time: Int {
+    if @holds(time) { time <= result }
+  }
+
+  if @is_empty() { 0 } else { @all[@all.size - 1].last }
+}
+
 pub fn Windows.new() -> Windows { Windows { all: [] } }
 
 pub fn Windows.between(first: Int, last: Int) -> Windows {
