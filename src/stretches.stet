@@ -9,7 +9,7 @@ pub data Stretch { from: Stamp, to: Stamp, state: State }
 // Whether the latest reading at `time` is in `state`, is less than `interval` old, and isn't the
 // piece's last, after which the power may have failed at once. Nor may a rejected line follow it,
 // since that may have been taken at any time.
-spec fn vouches(
+pub spec fn vouches(
   readings: [Reading],
   interval: Int,
   range: SafeRange,
@@ -27,7 +27,7 @@ spec fn vouches(
 spec fn end_of(stretches: [Stretch]) -> Int { stretches.last()?.to else 0 }
 
 // Whether the stretches run from `from` to `to`, with no gap and no overlap.
-spec fn covers(stretches: [Stretch], from: Int, to: Int) -> Bool {
+pub spec fn covers(stretches: [Stretch], from: Int, to: Int) -> Bool {
   stretches.size > 0
     and stretches[0].from == from
     and end_of(stretches) == to
@@ -35,7 +35,20 @@ spec fn covers(stretches: [Stretch], from: Int, to: Int) -> Bool {
     and every i in 1..stretches.size { stretches[i - 1].to == stretches[i].from }
 }
 
-spec fn labels(stretches: [Stretch], time: Int, state: State) -> Bool {
+// Whether the stretches run for `length` seconds, with no gap and no overlap.
+pub spec fn lasts(stretches: [Stretch], length: Int) -> Bool {
+  stretches.size > 0 and covers(stretches, stretches[0].from, stretches[0].from + length)
+}
+
+pub proof fn are_in_order(stretches: [Stretch], from: Int, to: Int) {
+  require covers(stretches, from, to)
+  claim every stretch in stretches { from <= stretch.from and stretch.to <= to }
+  claim every j in 0..stretches.size {
+    every i in 0..j { stretches[i].to <= stretches[j].from }
+  }
+}
+
+pub spec fn labels(stretches: [Stretch], time: Int, state: State) -> Bool {
   any stretch in stretches { stretch.state == state and stretch.from <= time < stretch.to }
 }
 

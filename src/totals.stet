@@ -2,10 +2,10 @@
 //
 // A piece may lie partly outside the period, so what it adds depends on where it's placed. The
 // totals for in range and out of range are each the least that any placement gives.
+import ./meter { Meter }
 import ./order { Bound }
 import ./stamps { Stamp }
 import ./stretches { Stretch }
-import ./temperature { State }
 
 // From `from` until just before `to`, in real time.
 pub data Period { from: Stamp, to: Stamp } where from <= to
@@ -22,6 +22,7 @@ pub fn Totals.greatest_outside(self) -> Int { @out_of_range + @unknown }
 pub fn of(pieces: [List<Stretch>], bounds: [Bound], period: Period) -> Totals {
   require pieces.size == bounds.size
   proved require order.is_tight(bounds)
+  proved require every i in 0..pieces.size { stretches.lasts(pieces[i], bounds[i].length) }
   claim result.in_range + result.out_of_range + result.unknown == period.to - period.from
 
   // Only time in range is left out of the worst case.
@@ -38,58 +39,10 @@ pub fn of(pieces: [List<Stretch>], bounds: [Bound], period: Period) -> Totals {
 fn least_time(meters: [Meter], bounds: [Bound], period: Period) -> Int {
   late = List.filled_by(meters.size, at => meters[at].inside(period, bounds[at].starts.latest()))
   var before = 0, after = late.sum(), least = after
-  for pivot, meter in meters {
+  for pivot, each in meters {
     after -= late[pivot]
-    least = min(least, before + meter.least_inside(period, bounds[pivot]) + after)
-    before += meter.inside(period, bounds[pivot].starts.earliest())
-  }
-
-  least
-}
-
-// Measures how long one piece was in one state.
-type Meter { runs: List<Run> }
-
-// A stretch, in seconds from its piece's start, with the total length of the runs before it.
-data Run { from: Int, to: Int, earlier: Int }
-
-fn Meter.new(piece: [Stretch], state: State) -> Meter {
-  origin = piece[0].from
-  var runs = List<Run>(), earlier = 0
-  for stretch in piece {
-    if stretch.state != state { continue }
-    runs.push(Run { from: stretch.from - origin, to: stretch.to - origin, earlier })
-    earlier += stretch.to - stretch.from
-  }
-
-  Meter { runs }
-}
-
-fn Meter.until(self, offset: Int) -> Int {
-  begun = @runs.partition_point(run => run.from < offset)
-  if begun == 0 { return 0 }
-
-  last = @runs[begun - 1]
-  last.earlier + min(offset, last.to) - last.from
-}
-
-fn Meter.inside(self, period: Period, start: Int) -> Int {
-  @until(period.to - start) - @until(period.from - start)
-}
-
-// As the piece moves later, its time inside can only stop falling, or start to rise, where a run
-// has just left by the period's end or is about to enter by its start.
-fn Meter.least_inside(self, period: Period, bound: Bound) -> Int {
-  var least = @inside(period, bound.starts.earliest())
-  for window in bound.starts.all {
-    least = min(least, min(@inside(period, window.first), @inside(period, window.last)))
-  }
-
-  for run in @runs {
-    for start in [period.to - run.from, period.from - run.to] {
-      time = @inside(period, start)
-      if time < least and bound.starts.all.any(window => window.has(start)) { least = time }
-    }
+    least = min(least, before + each.least_inside(period, bounds[pivot].starts) + after)
+    before += each.inside(period, bounds[pivot].starts.earliest())
   }
 
   least

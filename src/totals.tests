@@ -1,4 +1,5 @@
 import ./every_placement
+import ./temperature { State }
 import ./windows { Windows }
 
 const end = 16
