@@ -43,6 +43,13 @@ pub proof fn spread_is_allowed(bounds: [Bound], pivot: Int, start: Int) {
   claim allows(bounds, spread(bounds, pivot, start))
 }
 
+pub proof fn later_pieces_follow(bounds: [Bound], starts: [Int], at: Int, later: Int) {
+  require allows(bounds, starts), 0 <= at < later < bounds.size
+  claim starts[at] + bounds[at].length <= starts[later]
+
+  if at + 1 < later { later_pieces_follow(bounds, starts, at, later - 1) }
+}
+
 pub spec fn same_lengths(a: [Bound], b: [Bound]) -> Bool {
   a.size == b.size and every i in 0..a.size { a[i].length == b[i].length }
 }

@@ -2,10 +2,13 @@
 //
 // A piece may lie partly outside the period, so what it adds depends on where it's placed. The
 // totals for in range and out of range are each the least that any placement gives.
+part proofs/totals
+
 import ./meter { Meter }
 import ./order { Bound }
 import ./stamps { Stamp }
 import ./stretches { Stretch }
+import ./temperature { State }
 
 // From `from` until just before `to`, in real time.
 pub data Period { from: Stamp, to: Stamp } where from <= to
@@ -18,6 +21,39 @@ pub data Totals { in_range: Size, out_of_range: Size, unknown: Size }
 pub fn Totals.least_outside(self) -> Int { @out_of_range }
 pub fn Totals.greatest_outside(self) -> Int { @out_of_range + @unknown }
 
+// Whether some piece was in `state` at the real `time`, if the pieces began at `starts`.
+pub spec fn was_in(pieces: [List<Stretch>], starts: [Int], time: Int, state: State) -> Bool {
+  any i in 0..min(pieces.size, starts.size) {
+    pieces[i].size > 0
+      and stretches.labels(pieces[i], pieces[i][0].from + (time - starts[i]), state)
+  }
+}
+
+pub spec fn seconds_in(
+  pieces: [List<Stretch>],
+  starts: [Int],
+  period: Period,
+  state: State,
+) -> Int {
+  range_list(period.from, period.to).count(time => was_in(pieces, starts, time, state))
+}
+
+// Whether every placement has this many of the period's seconds in `state`, and one has no more.
+pub spec fn is_least(
+  seconds: Int,
+  pieces: [List<Stretch>],
+  bounds: [Bound],
+  period: Period,
+  state: State,
+) -> Bool {
+  (every starts: [Int] {
+    if order.allows(bounds, starts) { seconds <= seconds_in(pieces, starts, period, state) }
+  })
+    and any starts: [Int] {
+      order.allows(bounds, starts) and seconds == seconds_in(pieces, starts, period, state)
+    }
+}
+
 // `pieces` has each piece's stretches.
 pub fn of(pieces: [List<Stretch>], bounds: [Bound], period: Period) -> Totals {
   require pieces.size == bounds.size
@@ -28,21 +64,77 @@ pub fn of(pieces: [List<Stretch>], bounds: [Bound], period: Period) -> Totals {
   // Only time in range is left out of the worst case.
   claim result.greatest_outside() == period.to - period.from - result.in_range
 
-  in_range = least_time(pieces.map(piece => Meter(piece, :in_range)), bounds, period)
-  out_of_range = least_time(pieces.map(piece => Meter(piece, :out_of_range)), bounds, period)
+  claim is_least(result.in_range, pieces, bounds, period, :in_range)
+  claim is_least(result.out_of_range, pieces, bounds, period, :out_of_range)
+
+  in_range = least_in(pieces, bounds, period, :in_range)
+  out_of_range = least_in(pieces, bounds, period, :out_of_range)
+
+  // The remainder is never negative.
+  prove every starts: [Int] {
+    if order.allows(bounds, starts) { in_range + out_of_range <= period.to - period.from }
+  } by {
+    states_fit(pieces, bounds, starts, period)
+  }
+
+  prove 0 <= in_range and 0 <= out_of_range and in_range + out_of_range <= period.to - period.from
+
   Totals { in_range, out_of_range, unknown: period.length() - in_range - out_of_range }
+}
+
+fn least_in(pieces: [List<Stretch>], bounds: [Bound], period: Period, state: State) -> Int {
+  proved require pieces.size == bounds.size, order.is_tight(bounds)
+  proved require every i in 0..pieces.size { stretches.lasts(pieces[i], bounds[i].length) }
+  claim is_least(result, pieces, bounds, period, state)
+
+  meters = pieces.map(piece => Meter(piece, state))
+  prove are_meters_for(meters, bounds)
+  prove measures(meters, pieces, state)
+  prove every starts: [Int] {
+    if order.allows(bounds, starts) {
+      total(meters, starts, period) == seconds_in(pieces, starts, period, state)
+    }
+  } by {
+    total_is_seconds_in(meters, pieces, bounds, starts, period, state)
+  }
+
+  least_time(meters, bounds, period)
 }
 
 // In any placement, call the first piece that runs past the period's end the pivot. Moving those
 // before it earlier, or those after it later, can only take time out of the period. So the least is
 // found by trying each piece as the pivot, with the others as far from it as they can go.
 fn least_time(meters: [Meter], bounds: [Bound], period: Period) -> Int {
+  proved require are_meters_for(meters, bounds), order.is_tight(bounds)
+  claim any starts: [Int] {
+    order.allows(bounds, starts) and result == total(meters, starts, period)
+  }
+
+  claim every starts: [Int] {
+    if order.allows(bounds, starts) { result <= total(meters, starts, period) }
+  }
+
   late = List.filled_by(meters.size, at => meters[at].inside(period, bounds[at].starts.latest()))
   var before = 0, after = late.sum(), least = after
+  proof all_late(meters, bounds, period, late)
   for pivot, each in meters {
+    invariant before == early_total(meters, bounds, period, pivot)
+    invariant after == late_total(meters, bounds, period, pivot)
+    invariant is_reached(least, meters, bounds, period)
+    invariant every tried in 0..pivot { is_floor_at(least, meters, bounds, period, tried) }
+
     after -= late[pivot]
-    least = min(least, before + each.least_inside(period, bounds[pivot].starts) + after)
+    proof next_pivot(meters, bounds, period, pivot)
+    inside = each.least_inside(period, bounds[pivot].starts)
+    proof pivot_is_reached(meters, bounds, period, pivot, inside)
+    least = min(least, before + inside + after)
     before += each.inside(period, bounds[pivot].starts.earliest())
+  }
+
+  prove every starts: [Int] {
+    if order.allows(bounds, starts) { least <= total(meters, starts, period) }
+  } by {
+    if meters.size > 0 { find_pivot(meters, bounds, starts, period, least, 0) }
   }
 
   least

@@ -1,5 +1,4 @@
 import ./every_placement
-import ./temperature { State }
 import ./windows { Windows }
 
 const end = 16
