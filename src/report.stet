@@ -8,6 +8,9 @@ import ./timeline { Basis }
 import ./windows { Window, Windows }
 
 pub fn text(review: Review) -> Text {
+  claim show_figures called
+  claim before show_figures(figures) { figures.are_true_of(review) }
+
   sections = [
     heading(review),
     piece_table(review),
@@ -102,20 +105,51 @@ fn show_basis(basis: Basis) -> Text {
   }
 }
 
+// The numbers that the report ends with, in seconds.
+data Figures {
+  in_range: Size,
+  out_of_range: Size,
+  unknown: Size,
+  period: Size,
+  at_least: Size,
+  at_most: Size,
+}
+
+// Whether these are the figures that the readings give, over every placement of the pieces.
+spec fn Figures.are_true_of(self, found: Review) -> Bool {
+  (logged, placed, setup) = (found.log.pieces, found.placement, found.setup)
+  review.is_least_read(@in_range, :in_range, logged, placed, setup)
+    and review.is_least_read(@out_of_range, :out_of_range, logged, placed, setup)
+    and @period == setup.period.to - setup.period.from
+    and @in_range + @out_of_range + @unknown == @period
+    and @at_least == @out_of_range
+    and @at_most == @period - @in_range
+}
+
 fn summary(review: Review) -> Text {
   totals = review.totals
+  show_figures(Figures {
+    in_range: totals.in_range,
+    out_of_range: totals.out_of_range,
+    unknown: totals.unknown,
+    period: review.setup.period.length(),
+    at_least: totals.least_outside(),
+    at_most: totals.greatest_outside(),
+  })
+}
+
+fn show_figures(figures: Figures) -> Text {
   table_text = unicode.format_table(
     [
-      ["In range", show_minutes(totals.in_range)],
-      ["Out of range", show_minutes(totals.out_of_range)],
-      ["Unknown", show_minutes(totals.unknown)],
-      ["Period", show_minutes(review.setup.period.length())],
+      ["In range", show_minutes(figures.in_range)],
+      ["Out of range", show_minutes(figures.out_of_range)],
+      ["Unknown", show_minutes(figures.unknown)],
+      ["Period", show_minutes(figures.period)],
     ],
     [:left, :right],
   )
 
-  least = show_minutes(totals.least_outside())
-  greatest = show_minutes(totals.greatest_outside())
+  (least, greatest) = (show_minutes(figures.at_least), show_minutes(figures.at_most))
   "{table_text}\nTime outside the range: at least {least}, at most {greatest}\n"
 }
 
