@@ -70,5 +70,5 @@ The bounds can be wrong in those cases. Clock drift isn't allowed for either.
 ## What's only tested
 - The C code, against Stet's own calendar and a list of impossible stamps.
 - That the least and the greatest are those of the best and the worst placement, against a list of every placement of small logs.
-- The use of checks, and the review as a whole, on generated histories of cuts, checks, torn lines and missed readings: each reading's true time, and the true time out of range, have to be within the bounds.
+- The use of checks, and the review as a whole, on generated histories of cuts, checks, torn lines and missed readings: each reading's true time, and the true time out of range, have to be within the bounds. The printed timeline has to cover the period in order, with the right state for every minute.
 - Reading the files and printing, including the spacing of the printed readings. test/year.py runs a year of readings, one a minute, whose report takes about half a second.

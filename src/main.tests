@@ -68,6 +68,15 @@ test "the repaired readings keep their order and spacing" with scenarios {
   })
 }
 
+test "a reading with no temperature keeps its place among the repaired readings" with scenarios {
+  with_tool(() => {
+    write_file("log", log.replace("00:30,9", "00:30,ERR"))
+    outcome = run_command("{usual} --readings")
+    expect outcome.exit_code == 1
+    expect outcome.stdout.lines()[5] == "6,2,2000-01-01 00:30,2026-03-02 09:30,2026-03-02 13:00,"
+  })
+}
+
 test "evidence settles whether the warm hour was in the period" with scenarios {
   with_tool(() => {
     morning = "{usual} --to '2026-03-02 12:00'"
