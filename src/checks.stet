@@ -35,6 +35,37 @@ fn disagreement(reading: Reading, written: Celsius, tolerance: Celsius) -> Disag
   if logged < written - tolerance { :colder } else { none }
 }
 
+// Whether the logger's clock showed `stamp` between two readings in a row, with none lost, that are
+// both too warm for the `written` temperature, or both too cold.
+spec fn contradict(
+  readings: [Reading],
+  stamp: Int,
+  written: Celsius,
+  interval: Int,
+  tolerance: Celsius,
+) -> Bool {
+  any i in 1..readings.size {
+    (before, after) = (readings[i - 1], readings[i])
+    before.stamp <= stamp < after.stamp
+      and after.stamp - before.stamp <= interval
+      and after.lost_before == 0
+      and before.celsius is some(a)
+      and after.celsius is some(b)
+      and (a > written + tolerance and b > written + tolerance
+        or a < written - tolerance and b < written - tolerance)
+  }
+}
+
+// Whether this check's temperature could be true at some moment within its slack, if the piece
+// began at `start`.
+pub spec fn Check.allows(self, piece: Piece, start: Int, interval: Int, margins: Margins) -> Bool {
+  written = @celsius else return true
+  any moment in @time - margins.slack..=@time + margins.slack {
+    stamp = piece.readings[0].stamp + (moment - start)
+    not contradict(piece.readings, stamp, written, interval, margins.tolerance)
+  }
+}
+
 // The starts that would put this check, with all of its slack, inside an unbroken run of readings
 // that are all too warm for it, or all too cold. Starts outside `among` may be left out.
 pub fn Check.rules_out(
@@ -44,6 +75,10 @@ pub fn Check.rules_out(
   interval: Int,
   margins: Margins,
 ) -> Windows {
+  claim every start: Int {
+    if result.holds(start) { not @allows(piece, start, interval, margins) }
+  }
+
   written = @celsius else return Windows()
   reach = margins.slack + interval
   nearby = piece.readings_between(@time - among.last - reach, @time - among.first + reach)
@@ -51,6 +86,17 @@ pub fn Check.rules_out(
   // The later a run is in its piece, the earlier the starts that it rules out.
   var ruled_out = Windows(), run_end = nearby.size - 1
   for at, reading in reverse nearby {
+    invariant at - 1 <= run_end < nearby.size
+    invariant every start: Int {
+      if ruled_out.holds(start) { not @allows(piece, start, interval, margins) }
+    }
+
+    invariant if at > 0 and disagreement(nearby[at - 1], written, margins.tolerance) is not none {
+      every stamp in nearby[at - 1].stamp..nearby[run_end].stamp {
+        contradict(piece.readings, stamp, written, interval, margins.tolerance)
+      }
+    }
+
     side = disagreement(reading, written, margins.tolerance)
     run_continues = nearby.get(at - 1) is some(previous)
       and reading.stamp - previous.stamp <= interval
