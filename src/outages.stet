@@ -14,6 +14,11 @@ pub fn parse(contents: [u8]) -> List<Outage> {
   })
 }
 
+// Whether a piece could have been wholly before this cut, or wholly after it.
+pub spec fn Outage.allows(self, start: Int, length: Int, slack: Int) -> Bool {
+  start + length <= @start + slack or start >= @end - slack
+}
+
 // The starts at which a piece would overlap this outage, even if its times are off by `slack`.
 pub fn Outage.rules_out(self, length: Size, slack: Size) -> Windows {
   // A piece that really came before or after the cut is never ruled out.

@@ -4,6 +4,7 @@ import ./log_file { LogFile }
 import ./order { Bound }
 import ./outages { Outage }
 import ./pieces { Logger, Piece }
+import ./possible { explain_clocks, is_possible, showed, some_piece_showed }
 import ./stamps { Stamp }
 import ./windows { Window, Windows }
 
@@ -34,16 +35,33 @@ pub spec fn are_bounds_of(bounds: [Bound], pieces: [Piece]) -> Bool {
 pub fn place(log: LogFile, logger: Logger, evidence: Evidence) -> Placement {
   claim if succeeds { are_bounds_of(result.bounds, log.pieces) }
 
+  // What's possible is never refused, and never ruled out.
+  claim every starts: [Int] {
+    if is_possible(log, logger, evidence, starts) {
+      succeeds and order.allows(result.bounds, starts)
+    }
+  }
+
   var placement = Placement { bounds: log.pieces.map(piece => widest_bound(piece, logger)) }
   if not order.tighten(edit placement.bounds) { fail Contradiction.no_room }
 
   for outage in evidence.outages {
+    invariant are_bounds_of(placement.bounds, log.pieces)
+    invariant every starts: [Int] {
+      if is_possible(log, logger, evidence, starts) { order.allows(placement.bounds, starts) }
+    }
+
     placement.rule_out(log.pieces, :outage(outage.line), (_, bound) => {
       outage.rules_out(bound.length, evidence.margins.slack)
     })
   }
 
   for check in evidence.checks {
+    invariant are_bounds_of(placement.bounds, log.pieces)
+    invariant every starts: [Int] {
+      if is_possible(log, logger, evidence, starts) { order.allows(placement.bounds, starts) }
+    }
+
     placement.rule_out(log.pieces, :check(check.line), (piece, bound) => {
       check.rules_out(piece, bound.starts.hull(), logger.interval, evidence.margins)
     })
@@ -62,6 +80,19 @@ fn widest_bound(piece: Piece, logger: Logger) -> Bound {
   Bound { length: piece.length(), starts }
 }
 
+// Whether no piece with a reset clock has a start that `ruled_out` gives for it.
+spec fn escape(
+  pieces: [Piece],
+  bounds: [Bound],
+  starts: [Int],
+  ruled_out: fn(Piece, Bound) -> Windows,
+) -> Bool {
+  every i in 0..min(pieces.size, min(bounds.size, starts.size)) {
+    pieces[i].clock == :set
+      or if ruled_out(pieces[i], bounds[i]) returns cuts { not cuts.holds(starts[i]) }
+  }
+}
+
 // Applies one line of evidence to every piece. A piece whose clock was set stays where it is.
 fn Placement.rule_out(
   edit self,
@@ -71,11 +102,22 @@ fn Placement.rule_out(
 ) {
   proved require are_bounds_of(@bounds, pieces)
   claim if succeeds { are_bounds_of(@bounds, pieces) }
+  claim every starts: [Int] {
+    if order.allows(old @bounds, starts) and escape(pieces, old @bounds, starts, ruled_out) {
+      succeeds and order.allows(@bounds, starts)
+    }
+  }
 
   var has_changed = false
   for at, piece in pieces {
     invariant order.same_lengths(@bounds, old @bounds)
     invariant has_changed or @bounds == old @bounds
+    invariant every i in at..pieces.size { identical(@bounds[i], (old @bounds)[i]) }
+    invariant every starts: [Int] {
+      if order.allows(old @bounds, starts) and escape(pieces, old @bounds, starts, ruled_out) {
+        order.allows(@bounds, starts)
+      }
+    }
 
     cuts = ruled_out(piece, @bounds[at])
     if cuts.is_empty() { continue }
@@ -123,10 +165,21 @@ fn Placement.leave_out(edit self, source: Source, doubt: Doubt) {
   @notes.push(Note { source, message: "clock not used: {doubt.reason}" })
 }
 
+spec fn explain_all(sightings: [Sighting], pieces: [Piece], starts: [Int], slack: Int) -> Bool {
+  every sighting in sightings {
+    some_piece_showed(pieces, starts, sighting.shown, sighting.time, slack)
+  }
+}
+
 // Applies the checks of the logger's clock.
 fn Placement.pin_all(edit self, log: LogFile, logger: Logger, evidence: Evidence) {
   proved require are_bounds_of(@bounds, log.pieces)
   claim if succeeds { are_bounds_of(@bounds, log.pieces) }
+  claim every starts: [Int] {
+    if order.allows(old @bounds, starts) and explain_clocks(log, logger, evidence, starts) {
+      succeeds and order.allows(@bounds, starts)
+    }
+  }
 
   slack = evidence.margins.slack
 
@@ -135,6 +188,13 @@ fn Placement.pin_all(edit self, log: LogFile, logger: Logger, evidence: Evidence
 
   var waiting = List<Sighting>()
   for check in evidence.checks {
+    invariant identical(@bounds, old @bounds)
+    invariant every starts: [Int] {
+      if explain_clocks(log, logger, evidence, starts) {
+        explain_all(waiting, log.pieces, starts, slack)
+      }
+    }
+
     shown = check.clock else continue
     is_right = (shown - check.time).abs() <= slack
     if is_right or not (logger.started <= check.time <= logger.downloaded) { continue }
@@ -151,8 +211,22 @@ fn Placement.pin_all(edit self, log: LogFile, logger: Logger, evidence: Evidence
 
   // Pinning one piece narrows the others, which can settle whose clock another check saw.
   loop {
+    invariant are_bounds_of(@bounds, log.pieces)
+    invariant every starts: [Int] {
+      if order.allows(old @bounds, starts) and explain_clocks(log, logger, evidence, starts) {
+        order.allows(@bounds, starts) and explain_all(waiting, log.pieces, starts, slack)
+      }
+    }
+
     var unsettled = List<Sighting>()
     for sighting in waiting {
+      invariant are_bounds_of(@bounds, log.pieces)
+      invariant every starts: [Int] {
+        if order.allows(old @bounds, starts) and explain_clocks(log, logger, evidence, starts) {
+          order.allows(@bounds, starts) and explain_all(unsettled, log.pieces, starts, slack)
+        }
+      }
+
       if not @pin(log.pieces, sighting, reach, slack) { unsettled.push(sighting) }
     }
 
@@ -167,9 +241,24 @@ fn Placement.pin_all(edit self, log: LogFile, logger: Logger, evidence: Evidence
 fn Placement.pin(edit self, pieces: [Piece], sighting: Sighting, reach: Int, slack: Int) -> Bool {
   proved require are_bounds_of(@bounds, pieces)
   claim if succeeds { are_bounds_of(@bounds, pieces) }
+  claim every starts: [Int] {
+    if order.allows(old @bounds, starts)
+        and some_piece_showed(pieces, starts, sighting.shown, sighting.time, slack) {
+      succeeds and order.allows(@bounds, starts)
+    }
+  }
 
   var found: Int? = none
   for at, bound in @bounds {
+    invariant found is none or (found is some(index) and 0 <= index < at)
+    invariant every starts: [Int] {
+      if order.allows(@bounds, starts) {
+        every i in 0..at {
+          if showed(pieces, starts, i, sighting.shown, sighting.time, slack) { found == i }
+        }
+      }
+    }
+
     if not bound.starts.overlaps(sighting.starts_for(pieces, @bounds, at, slack)) { continue }
     if found is not none { return false }
     found = at

@@ -6,6 +6,7 @@ import ./options { Setup }
 import ./order
 import ./pieces { Piece }
 import ./placement { Evidence, Placement }
+import ./possible { is_possible }
 import ./stretches { Stretch }
 import ./temperature { State }
 import ./totals { Totals }
@@ -20,6 +21,11 @@ pub type Review {
   pub readonly totals: Totals,
 }
   claim placement.are_bounds_of(@placement.bounds, @log.pieces)
+  claim every starts: [Int] {
+    if is_possible(@log, @setup.logger, @evidence, starts) {
+      order.allows(@placement.bounds, starts)
+    }
+  }
   claim are_stretches_of(@stretches, @log.pieces, @setup)
   claim is_least_read(@totals.in_range, :in_range, @log.pieces, @placement, @setup)
   claim is_least_read(@totals.out_of_range, :out_of_range, @log.pieces, @placement, @setup)
@@ -77,6 +83,10 @@ pub fn Review.new(take setup: Setup, take log: LogFile, take evidence: Evidence)
     result.setup == setup and result.log == log and result.evidence == evidence
   }
 
+  claim every starts: [Int] {
+    if is_possible(log, setup.logger, evidence, starts) { succeeds }
+  }
+
   placed = placement.place(log, setup.logger, evidence)
   divided = log.pieces.map(piece => stretches.of(piece, setup.logger.interval, setup.range))
   sums = totals.of(divided, placed.bounds, setup.period)
@@ -100,10 +110,12 @@ spec fn has_cold_reading(pieces: [Piece], starts: [Int], setup: Setup, time: Int
 // The harm to rule out, in words of its own: wherever the pieces really were, the worst case has
 // room for every second that had no cold reading behind it.
 pub proof fn unread_time_is_never_safe(review: Review, starts: [Int]) {
-  require order.allows(review.placement.bounds, starts)
+  require is_possible(review.log, review.setup.logger, review.evidence, starts)
   claim range_list(review.setup.period.from, review.setup.period.to)
       .count(time => not has_cold_reading(review.log.pieces, starts, review.setup, time))
     <= review.totals.out_of_range + review.totals.unknown
+
+  prove order.allows(review.placement.bounds, starts)
 
   (logged, setup) = (review.log.pieces, review.setup)
   prove every time: Int {

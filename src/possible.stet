@@ -1,0 +1,83 @@
+// Says which placements the evidence allows, for the claims of placement.stet and review.stet. It's
+// kept apart from the code that finds them, so that one slip can't change both.
+import ./log_file { LogFile }
+import ./pieces { Logger, Piece }
+import ./placement { Evidence }
+
+// Whether the order, the outages and the checks allow the pieces to have begun at `starts`.
+pub spec fn is_possible(log: LogFile, logger: Logger, evidence: Evidence, starts: [Int]) -> Bool {
+  are_in_order(log.pieces, logger, starts)
+    and (every i in 0..starts.size {
+      piece = log.pieces[i]
+      piece.clock == :set
+        or (every outage in evidence.outages {
+          outage.allows(starts[i], piece.last().stamp - piece.first().stamp, evidence.margins.slack)
+        })
+          and every check in evidence.checks {
+            check.allows(piece, starts[i], logger.interval, evidence.margins)
+          }
+    })
+    and explain_clocks(log, logger, evidence, starts)
+}
+
+spec fn are_in_order(pieces: [Piece], logger: Logger, starts: [Int]) -> Bool {
+  starts.size == pieces.size
+    and (every i in 0..starts.size {
+      match pieces[i].clock {
+        :set => starts[i] == pieces[i].first().stamp
+        :reset => logger.started <= starts[i] and ends_at(pieces[i], starts[i]) <= logger.downloaded
+      }
+    })
+    and every i in 1..starts.size { ends_at(pieces[i - 1], starts[i - 1]) <= starts[i] }
+}
+
+spec fn ends_at(piece: Piece, start: Int) -> Int {
+  start + piece.last().stamp - piece.first().stamp
+}
+
+// Whether each check of the clock saw one that was right, one from outside the log, one that had
+// only just been reset, or some piece's.
+pub spec fn explain_clocks(
+  log: LogFile,
+  logger: Logger,
+  evidence: Evidence,
+  starts: [Int],
+) -> Bool {
+  slack = evidence.margins.slack
+  every check in evidence.checks {
+    if check.clock is some(shown) {
+      check.time - slack <= shown <= check.time + slack
+        or not (logger.started <= check.time <= logger.downloaded)
+        or 0 <= shown - logger.factory <= logger.interval * (1 + log.longest_loss)
+        or shown >= logger.factory
+          and some_piece_showed(log.pieces, starts, shown, check.time, slack)
+    }
+  }
+}
+
+pub spec fn some_piece_showed(
+  pieces: [Piece],
+  starts: [Int],
+  shown: Int,
+  time: Int,
+  slack: Int,
+) -> Bool {
+  any i in 0..pieces.size { showed(pieces, starts, i, shown, time, slack) }
+}
+
+// However many readings piece `at` missed, its clock can only have run between its neighbors.
+pub spec fn showed(
+  pieces: [Piece],
+  starts: [Int],
+  at: Int,
+  shown: Int,
+  time: Int,
+  slack: Int,
+) -> Bool {
+  if starts.size != pieces.size or not (0 <= at < pieces.size) { return false }
+
+  moment = starts[at] + shown - pieces[at].first().stamp
+  time - slack <= moment <= time + slack
+    and (at == 0 or ends_at(pieces[at - 1], starts[at - 1]) <= moment)
+    and (at == pieces.size - 1 or moment <= starts[at + 1])
+}
