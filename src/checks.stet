@@ -86,11 +86,6 @@ pub fn Check.rules_out(
   // The later a run is in its piece, the earlier the starts that it rules out.
   var ruled_out = Windows(), run_end = nearby.size - 1
   for at, reading in reverse nearby {
-    invariant at - 1 <= run_end < nearby.size
-    invariant every start: Int {
-      if ruled_out.holds(start) { not @allows(piece, start, interval, margins) }
-    }
-
     invariant if at > 0 and disagreement(nearby[at - 1], written, margins.tolerance) is not none {
       every stamp in nearby[at - 1].stamp..nearby[run_end].stamp {
         contradict(piece.readings, stamp, written, interval, margins.tolerance)

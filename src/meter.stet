@@ -49,15 +49,11 @@ pub fn Meter.new(piece: [Stretch], state: State) -> Meter {
     result.holds(offset) == stretches.labels(piece, piece[0].from + offset, state)
   }
 
-  proof stretches.are_in_order(piece, piece[0].from, piece[piece.size - 1].to)
   origin = piece[0].from
   var runs = List<Run>(), earlier = 0
   for at, stretch in piece {
     invariant are_runs(runs) and earlier == total_length(runs)
     invariant every run in runs { at > 0 and run.to <= piece[at - 1].to - origin }
-    invariant every offset: Int {
-      in_run(runs, offset) == stretches.labels(piece[..at], origin + offset, state)
-    }
 
     if stretch.state != state { continue }
     runs.push(Run { from: stretch.from - origin, to: stretch.to - origin, earlier })
@@ -87,21 +83,18 @@ pub fn Meter.inside(self, period: Period, start: Int) -> Int {
 // As the piece moves later, its time inside can only stop falling, or start to rise, where a run
 // has just left by the period's end or is about to enter by its start.
 pub fn Meter.least_inside(self, period: Period, starts: Windows) -> Int {
+  require not starts.is_empty()
   claim any start: Int { starts.holds(start) and result == @seconds(period, start) }
   claim every start: Int {
     if starts.holds(start) { result <= @seconds(period, start) }
   }
 
   var least = @inside(period, starts.earliest())
-  for at, window in starts.all {
-    invariant any start: Int { starts.holds(start) and least == @seconds(period, start) }
-    invariant every done in starts.all[..at] { @is_floor_at_ends(period, done, least) }
-
+  for window in starts.all {
     least = min(least, min(@inside(period, window.first), @inside(period, window.last)))
   }
 
   for at, run in @runs {
-    invariant any start: Int { starts.holds(start) and least == @seconds(period, start) }
     invariant every window in starts.all { @is_floor_at_ends(period, window, least) }
     invariant every done in @runs[..at] { @is_floor_at_turns(period, starts, done, least) }
 

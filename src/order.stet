@@ -64,8 +64,6 @@ pub fn tighten(edit bounds: List<Bound>) -> Bool {
   if bounds.any(bound => bound.starts.is_empty()) { return false }
 
   for at in 1..bounds.size {
-    invariant same_lengths(bounds, old bounds)
-    invariant every bound in bounds { not bound.starts.is_empty() }
     invariant every i in 1..min(at, bounds.size) { fits_early(bounds[i - 1], bounds[i]) }
 
     begin_after_previous(edit bounds, at)
@@ -74,10 +72,8 @@ pub fn tighten(edit bounds: List<Bound>) -> Bool {
 
   // This can't empty a bound, since each earliest start leaves room for the next one's.
   for at in reverse 1..bounds.size {
-    invariant same_lengths(bounds, old bounds)
     invariant every bound in bounds { not bound.starts.is_empty() }
     invariant every i in 1..bounds.size { fits_early(bounds[i - 1], bounds[i]) }
-    invariant every i in max(at, 1)..bounds.size { fits_late(bounds[i - 1], bounds[i]) }
 
     end_before_next(edit bounds, at - 1)
   }

@@ -110,9 +110,7 @@ fn Placement.rule_out(
 
   var has_changed = false
   for at, piece in pieces {
-    invariant order.same_lengths(@bounds, old @bounds)
     invariant has_changed or @bounds == old @bounds
-    invariant every i in at..pieces.size { identical(@bounds[i], (old @bounds)[i]) }
     invariant every starts: [Int] {
       if order.allows(old @bounds, starts) and escape(pieces, old @bounds, starts, ruled_out) {
         order.allows(@bounds, starts)
@@ -188,13 +186,6 @@ fn Placement.pin_all(edit self, log: LogFile, logger: Logger, evidence: Evidence
 
   var waiting = List<Sighting>()
   for check in evidence.checks {
-    invariant identical(@bounds, old @bounds)
-    invariant every starts: [Int] {
-      if explain_clocks(log, logger, evidence, starts) {
-        explain_all(waiting, log.pieces, starts, slack)
-      }
-    }
-
     shown = check.clock else continue
     is_right = (shown - check.time).abs() <= slack
     if is_right or not (logger.started <= check.time <= logger.downloaded) { continue }
@@ -211,7 +202,6 @@ fn Placement.pin_all(edit self, log: LogFile, logger: Logger, evidence: Evidence
 
   // Pinning one piece narrows the others, which can settle whose clock another check saw.
   loop {
-    invariant are_bounds_of(@bounds, log.pieces)
     invariant every starts: [Int] {
       if order.allows(old @bounds, starts) and explain_clocks(log, logger, evidence, starts) {
         order.allows(@bounds, starts) and explain_all(waiting, log.pieces, starts, slack)
@@ -220,13 +210,6 @@ fn Placement.pin_all(edit self, log: LogFile, logger: Logger, evidence: Evidence
 
     var unsettled = List<Sighting>()
     for sighting in waiting {
-      invariant are_bounds_of(@bounds, log.pieces)
-      invariant every starts: [Int] {
-        if order.allows(old @bounds, starts) and explain_clocks(log, logger, evidence, starts) {
-          order.allows(@bounds, starts) and explain_all(unsettled, log.pieces, starts, slack)
-        }
-      }
-
       if not @pin(log.pieces, sighting, reach, slack) { unsettled.push(sighting) }
     }
 
@@ -250,7 +233,6 @@ fn Placement.pin(edit self, pieces: [Piece], sighting: Sighting, reach: Int, sla
 
   var found: Int? = none
   for at, bound in @bounds {
-    invariant found is none or (found is some(index) and 0 <= index < at)
     invariant every starts: [Int] {
       if order.allows(@bounds, starts) {
         every i in 0..at {

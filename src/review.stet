@@ -115,14 +115,7 @@ pub proof fn unread_time_is_never_safe(review: Review, starts: [Int]) {
       .count(time => not has_cold_reading(review.log.pieces, starts, review.setup, time))
     <= review.totals.out_of_range + review.totals.unknown
 
-  prove order.allows(review.placement.bounds, starts)
-
   (logged, setup) = (review.log.pieces, review.setup)
-  prove every time: Int {
-    if is_read(logged, starts, setup, time, :in_range) {
-      has_cold_reading(logged, starts, setup, time)
-    }
-  }
 
   counts_overlap(
     range_list(setup.period.from, setup.period.to),

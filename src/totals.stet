@@ -70,13 +70,14 @@ pub fn of(pieces: [List<Stretch>], bounds: [Bound], period: Period) -> Totals {
   in_range = least_in(pieces, bounds, period, :in_range)
   out_of_range = least_in(pieces, bounds, period, :out_of_range)
 
-  // The remainder is never negative.
+  // No second is in both states,
   prove every starts: [Int] {
     if order.allows(bounds, starts) { in_range + out_of_range <= period.to - period.from }
   } by {
     states_fit(pieces, bounds, starts, period)
   }
 
+  // so no total is negative, and their types' guards never fail.
   prove 0 <= in_range and 0 <= out_of_range and in_range + out_of_range <= period.to - period.from
 
   Totals { in_range, out_of_range, unknown: period.length() - in_range - out_of_range }
@@ -88,8 +89,6 @@ fn least_in(pieces: [List<Stretch>], bounds: [Bound], period: Period, state: Sta
   claim is_least(result, pieces, bounds, period, state)
 
   meters = pieces.map(piece => Meter(piece, state))
-  prove are_meters_for(meters, bounds)
-  prove measures(meters, pieces, state)
   prove every starts: [Int] {
     if order.allows(bounds, starts) {
       total(meters, starts, period) == seconds_in(pieces, starts, period, state)

@@ -12,12 +12,6 @@ proof fn only_last_is_cut(runs: [Run], begun: Int, offset: Int) {
     } else {
       runs[begun - 1].earlier + min(offset, runs[begun - 1].to) - runs[begun - 1].from
     }
-
-  prove length_before(runs[begun..], offset) == 0
-
-  if begun > 0 {
-    prove length_before(runs[..begun - 1], offset) == total_length(runs[..begun - 1])
-  }
 }
 
 proof fn one_second_more(runs: [Run], offset: Int) {
@@ -49,28 +43,15 @@ pub proof fn seconds_are_counted(meter: Meter, period: Period, start: Int) {
   length_is_count(meter, period.from, period.to, start)
 }
 
-pub proof fn holds_within(meter: Meter, length: Int, offset: Int) {
-  require meter.ends_by(length), meter.holds(offset)
-  claim 0 <= offset < length
-}
-
 // A piece that's over by the period's end can only lose time by starting earlier.
 pub proof fn earlier_is_less(meter: Meter, period: Period, earlier: Int, start: Int) {
   require earlier <= start, meter.ends_by(period.to - start)
   claim meter.seconds(period, earlier) <= meter.seconds(period, start)
-
-  prove length_before(meter.runs, period.to - earlier)
-    == length_before(meter.runs, period.to - start)
-  prove length_before(meter.runs, period.from - earlier)
-    >= length_before(meter.runs, period.from - start)
 }
 
 pub proof fn none_after_period(meter: Meter, period: Period, start: Int) {
   require start >= period.to
   claim meter.seconds(period, start) == 0
-
-  prove length_before(meter.runs, period.to - start) == 0
-  prove length_before(meter.runs, period.from - start) == 0
 }
 
 spec fn Meter.is_floor_at_ends(self, period: Period, window: Window, least: Int) -> Bool {
@@ -100,6 +81,7 @@ proof fn bends_down(meter: Meter, period: Period, start: Int) {
   claim meter.seconds(period, start - 1) + meter.seconds(period, start + 1)
     <= 2 * meter.seconds(period, start)
 
+  // Each way, one second crosses each end of the period.
   one_second_more(meter.runs, period.to - start)
   one_second_more(meter.runs, period.to - start - 1)
   one_second_more(meter.runs, period.from - start)

@@ -58,14 +58,6 @@ spec fn is_floor_at(
   }
 }
 
-proof fn split_total(meters: [Meter], starts: [Int], period: Period, pivot: Int) {
-  require 0 <= pivot < meters.size, meters.size == starts.size
-  claim total(meters, starts, period)
-    == subtotal(meters, starts, period, 0, pivot)
-      + meters[pivot].seconds(period, starts[pivot])
-      + subtotal(meters, starts, period, pivot + 1, meters.size)
-}
-
 proof fn all_late(meters: [Meter], bounds: [Bound], period: Period, late: [Int]) {
   require meters.size == bounds.size, late.size == meters.size, order.is_tight(bounds)
   require bounds.size <= 1 << 48
@@ -75,8 +67,6 @@ proof fn all_late(meters: [Meter], bounds: [Bound], period: Period, late: [Int])
 
   claim late.sum() == late_total(meters, bounds, period, 0)
   claim is_reached(late.sum(), meters, bounds, period)
-
-  prove order.allows(bounds, bounds.map(bound => bound.starts.highest()))
 }
 
 proof fn next_pivot(meters: [Meter], bounds: [Bound], period: Period, pivot: Int) {
@@ -120,7 +110,6 @@ proof fn pivot_is_reached(
   } by {
     starts = order.spread(bounds, pivot, start)
     order.spread_is_allowed(bounds, pivot, start)
-    split_total(meters, starts, period, pivot)
     prove subtotal(meters, starts, period, 0, pivot) == before
     prove subtotal(meters, starts, period, pivot + 1, meters.size) == after
   }
@@ -146,12 +135,14 @@ proof fn find_pivot(
     return
   }
 
+  // The pieces before the pivot are over by the period's end.
   prove every i in 0..pivot {
     meters[i].seconds(period, bounds[i].starts.lowest()) <= meters[i].seconds(period, starts[i])
   } by {
     meter.earlier_is_less(meters[i], period, bounds[i].starts.lowest(), starts[i])
   }
 
+  // Those after it begin too late to add anything.
   prove every i in pivot + 1..meters.size {
     meters[i].seconds(period, bounds[i].starts.highest()) == meters[i].seconds(period, starts[i])
   } by {
@@ -163,8 +154,6 @@ proof fn find_pivot(
   prove early_total(meters, bounds, period, pivot) <= subtotal(meters, starts, period, 0, pivot)
   prove late_total(meters, bounds, period, pivot + 1)
     == subtotal(meters, starts, period, pivot + 1, meters.size)
-  split_total(meters, starts, period, pivot)
-  prove is_floor_at(least, meters, bounds, period, pivot)
 }
 
 spec fn any_holds(meters: [Meter], starts: [Int], count: Int, time: Int) -> Bool {
@@ -192,22 +181,7 @@ proof fn none_is_counted_twice(
     every i in 0..last {
       not (meters[i].holds(time - starts[i]) and meters[last].holds(time - starts[last]))
     }
-  } by {
-    order.later_pieces_follow(bounds, starts, i, last)
   }
-
-  (newest, start) = (meters[last], starts[last])
-  counts_add(
-    range_list(period.from, period.to),
-    time => any_holds(meters, starts, last, time),
-    time => newest.holds(time - start),
-    time => any_holds(meters, starts, count, time),
-  )
-}
-
-proof fn counts_add(times: [Int], a: fn(Int) -> Bool, b: fn(Int) -> Bool, either: fn(Int) -> Bool) {
-  require every time in times { Int(either(time)) == Int(a(time)) + Int(b(time)) }
-  claim times.count(either) == times.count(a) + times.count(b)
 }
 
 proof fn total_is_seconds_in(
@@ -239,12 +213,6 @@ proof fn states_fit(pieces: [List<Stretch>], bounds: [Bound], starts: [Int], per
       + seconds_in(pieces, starts, period, :out_of_range)
     <= period.to - period.from
 
-  prove every j in 0..pieces.size {
-    every i in 0..j { starts[i] + bounds[i].length <= starts[j] }
-  } by {
-    order.later_pieces_follow(bounds, starts, i, j)
-  }
-
   prove every i in 0..pieces.size {
     every time in period.from..period.to {
       stamp = pieces[i][0].from + (time - starts[i])
@@ -256,10 +224,4 @@ proof fn states_fit(pieces: [List<Stretch>], bounds: [Bound], starts: [Int], per
   } by {
     stretches.are_in_order(pieces[i], pieces[i][0].from, pieces[i][0].from + bounds[i].length)
   }
-
-  counts_overlap(
-    range_list(period.from, period.to),
-    time => was_in(pieces, starts, time, :in_range),
-    time => was_in(pieces, starts, time, :out_of_range),
-  )
 }
