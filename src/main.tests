@@ -51,6 +51,21 @@ test "the whole report" with scenarios {
   })
 }
 
+const readme: [u8] = embed "../README.md"
+const example = embed "../example/"
+
+test "README.md shows what its example prints" with scenarios {
+  with_tool(() => {
+    for (name, contents) in example { write_file(name, contents) }
+
+    outcome = run_command(
+      "log.csv --every 30m --started '2026-03-02 06:00' --downloaded '2026-03-02 17:00' "
+        + "--checks checks.csv --outages outages.csv"
+    )
+    expect outcome.exit_code == 0 and readme.contains("```\n{outcome.stdout}```")
+  })
+}
+
 test "the repaired readings keep their order and spacing" with scenarios {
   expected = """
     line,piece,logger_clock,earliest,latest,temperature

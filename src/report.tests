@@ -1,6 +1,6 @@
 // Reads the printed report back, and compares it with what really happened in a clinic. Times here
 // are in minutes since the log started.
-import ./clinic { Clinic, Spell }
+import ./clinic { Clinic, Event, Spell }
 import ./temperature { State }
 
 // A row of the printed timeline. Pieces are numbered from 0, and a gap has none.
@@ -121,16 +121,41 @@ fn compare_totals(truth: Clinic, found: Review, printed: Str, from: Int, to: Int
   if period == truth.fridge.size { expect cold == read_cold and warm == read_warm }
 }
 
-test "the printed timeline and totals agree with what really happened" (
-  spells: List<Spell>,
-  a: u8,
-  b: u8,
-) {
-  truth = clinic.after(spells) else return
+// `a` and `b` choose a period, which is reviewed as well as the whole log.
+fn compare_report(truth: Clinic, a: u8, b: u8) {
   for (from, to) in [truth.period(0, 255), truth.period(a, b)] {
     found = truth.review(from, to)
     printed = text(found)
     compare_timeline(truth, found, printed, from, to)
     compare_totals(truth, found, printed, from, to)
   }
+}
+
+test "the printed timeline and totals agree with what really happened" (
+  spells: List<Spell>,
+  a: u8,
+  b: u8,
+) {
+  if clinic.after(spells) is some(truth) { compare_report(truth, a, b) }
+}
+
+// Generated histories seldom have many pieces that each lose readings.
+test "a long history shows the unknown stretches of every piece" {
+  events: [Event; 6] = [
+    :miss(2),
+    :check_thermometer,
+    :tear_next_line,
+    :check_clock,
+    :check_thermometer,
+    :cut(25, true),
+  ]
+  spells = List.filled_by(5 * events.size, at => Spell {
+    length: 31 + at % 7,
+    degrees: at * 5 % 13,
+    event: if at == 2 * events.size + 1 { :set_clock } else { events[at % events.size] },
+    error: at % 3 - 1,
+  })
+
+  truth = clinic.after(spells) else panic("every reset here leaves a step back")
+  compare_report(truth, each(0, 60, 130), each(70, 131, 250))
 }
