@@ -61,14 +61,22 @@ A logger may miss any number of readings, and checks of its clock allow for that
 The bounds can be wrong in those cases. Clock drift isn't allowed for either.
 
 ## What's proved
-- A moment of a piece is marked in range exactly when a reading in range stands for it, and likewise out of range. All the rest of the piece is marked unknown.
-- Splitting keeps each reading that it accepts, unchanged and in order, and a piece's stamps always rise. Which lines it accepts, and where it splits, are only tested.
-- The three totals add up exactly to the period, with unknown as the remainder, and the greatest time outside the range is all of the period that isn't counted in range. That no total is negative is checked on every run.
-- Narrowing the pieces' bounds by their order loses no placement that was possible, and finds no room only if there is none.
-- The starts that an outage rules out never include one that puts the piece wholly before or after the real cut, if its times are within the slack. Applying that to the pieces is only tested.
+The proofs start from the pieces, the checks and the outages as they were read, and end at the numbers that are handed over for printing. A *placement* gives every piece a real start.
+
+- **No possible time is ruled out.** If the order, the outages and the checks allow a placement, the run isn't refused for a contradiction, and each piece's bounds include it. src/possible.stet says what they allow. It takes each piece for one run of the clock, so it doesn't cover the resets that can't be seen. That the evidence narrows the bounds as far as it should is only tested.
+- The pieces can all start at their earliest, or all at their latest, and every start that's left belongs to some placement within the bounds.
+- **Time without a reading is never counted as cold.** In every placement within the bounds, readings in range stand for at least the "In range" time, and in one of them for exactly that. The same goes for "Out of range".
+- "At least" is the time out of range, and "at most" is all of the period that isn't counted in range. In every possible placement, "at most" has room for each second that had no cold reading in the interval before it.
+- **The totals add up** exactly to the period, with unknown as the remainder, and none is negative.
+- A moment of a piece is marked in range exactly when a reading in range stands for it, and likewise out of range. All the rest of the piece is marked unknown. Turning those stretches into the timeline's rows is only tested.
+- **Readings keep their order and spacing.** Splitting keeps each reading that it accepts, unchanged and in order, and a piece's stamps always rise. `--readings` has one line for each, in that order. Within a piece, their earliest times are as far apart as their stamps, and so are their latest.
 
 ## What's only tested
 - The C code, against Stet's own calendar and a list of impossible stamps.
-- That the least and the greatest are those of the best and the worst placement, against a list of every placement of small logs.
-- The use of checks, and the review as a whole, on generated histories of cuts, checks, torn lines and missed readings: each reading's true time, and the true time out of range, have to be within the bounds. The printed timeline has to cover the period in order, with the right state for every minute.
-- Reading the files and printing, including the spacing of the printed readings. test/year.py runs a year of readings, one a minute, whose report takes about half a second.
+- Reading the options and the files, which lines are rejected, and where the log is split.
+- How narrow the bounds are: by order, against a list of every placement of small logs, and by outages and checks, on examples and small generated pieces.
+- The timeline's rows, and writing numbers and times as text, under the right labels.
+- The review as a whole, on generated histories of cuts, checks, torn lines and missed readings, leaving out only those with a reset that can't be seen. The printed output is read back. Each reading's true time, and the true time out of range, have to be within the bounds. The timeline has to cover the period in order, within its printed starts and lengths, with the right state for every minute.
+- Speed. test/year.py runs a year of readings, one a minute, whose report takes about half a second.
+
+Overflow and indexes are checked at run time wherever the compiler can't rule out a fault, so the proofs are about runs that don't panic.
