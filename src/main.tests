@@ -133,6 +133,29 @@ test "a check after a missed reading doesn't pin the next piece" with scenarios 
   })
 }
 
+// The power came back at 07:54, failed again at 08:03 before a reading was due, and stayed off
+// until 12:00.
+test "a check of a clock from before the log doesn't pin the first piece" with scenarios {
+  with_tool(() => {
+    write_file("log", "time,temperature\n2000-01-01 00:00,5\n2000-01-01 00:05,5\n")
+    write_file("checks", "time,temperature,logger_clock\n2026-03-02 08:02,,2000-01-01 00:08\n")
+    printed = run_command("{usual} --every 5m --checks checks --to '2026-03-02 10:00'").stdout
+    expect printed.contains("reset  5 min  2026-03-02 08:00 to 2026-03-02 13:55\n")
+    expect printed.contains("at least 0 min, at most 120 min")
+  })
+}
+
+// The staff note the clock and then set it as they begin the log, or unplug the logger at its end.
+test "a check at either end of the log may have seen a clock outside it" with scenarios {
+  check = each("2026-03-02 08:00,,2000-01-09 03:00", "2026-03-02 14:00,,2000-01-01 00:04")
+  with_tool(() => {
+    write_file("log", "time,temperature\n2026-03-02 08:00,5\n2026-03-02 14:00,5\n")
+    write_file("checks", "time,temperature,logger_clock\n{check}\n")
+    outcome = run_command("{usual} --every 1m --checks checks")
+    expect outcome.exit_code == 0 and outcome.stdout.contains("checks line 2: clock not used")
+  })
+}
+
 test "a log with no readings leaves the whole period unknown" with scenarios {
   with_tool(() => {
     write_file("log", "time,temperature\n")
