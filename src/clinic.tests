@@ -1,5 +1,5 @@
 // Lives through a clinic's history and writes the files that it leaves, so that tests can compare
-// their review with what really happened. Times here are in minutes since the log started.
+// their review with what really happened. Times here are in minutes since the history began.
 import ./checks { Margins }
 import ./log_file
 import ./options { Setup }
@@ -32,12 +32,17 @@ pub type Event =
 
 pub data Spell { length: Minutes, degrees: Degrees, event: Event, error: WatchError }
 
-// A reset whose clock has yet to give a whole reading.
-pub data Restart { missed: Int = 0, is_checked: Bool = false }
+// A clock that has yet to give a whole reading since it was reset, or since the log began.
+pub data Restart {
+  missed: Int = 0,
+  is_checked: Bool = false,
+  is_late: Bool = false,  // whether its first reading wasn't due at once
+}
 
 pub data Clinic {
   shown: Int = started,  // the logger's clock, in seconds
   uptime: Int = 0,
+  log_began: Int = 0,
   is_tearing: Bool = false,
   to_miss: Int = 0,
   last_stamp: Int = started,  // of the last whole line,
@@ -77,9 +82,17 @@ fn Clinic.take_reading(edit self, degrees: Int) {
 
 // The clock is about to be reset or set, or the log to be downloaded.
 fn Clinic.stop_clock(edit self) {
-  if @restart.take() is some(restart) and restart.is_checked and restart.missed > 1 {
+  restart = @restart.take() else return
+  if restart.is_checked and (restart.missed > 1 or restart.missed == 1 and restart.is_late) {
     @has_hidden_reset = true
   }
+}
+
+// Empties the logger, whose clock runs on. The staff keep their sheets.
+fn Clinic.begin_log(edit self) {
+  (@log_began, @log, @line_times) = (@fridge.size, "time,temperature\n", [])
+  (@last_stamp, @torn, @has_hidden_reset) = (Int.max_value(), 0, false)
+  @restart = Restart { is_late: @uptime % interval != 0 }
 }
 
 // The temperature only changes as a reading is due, since no log could show any other change.
@@ -127,7 +140,13 @@ pub fn Clinic.live(edit self, spell: Spell) {
 }
 
 pub fn Clinic.review(self, from: Int, to: Int) -> Review {
-  logger = Logger { factory, started, downloaded: real(@fridge.size), interval: 60 * interval }
+  logger = Logger {
+    factory,
+    started: real(@log_began),
+    downloaded: real(@fridge.size),
+    interval: 60 * interval,
+  }
+
   margins = Margins { slack: 60 * slack, tolerance: 1 }
   period = totals.Period { from: real(from), to: real(to) }
   Review(
@@ -137,9 +156,12 @@ pub fn Clinic.review(self, from: Int, to: Int) -> Review {
   )
 }
 
-// Returns none if the history has a reset that no log could show.
-pub fn after(spells: [Spell]) -> Clinic? {
+// The log begins after the `earlier` spells. Returns none if it has a reset that no log could show.
+pub fn after(spells: [Spell], earlier: [Spell] = []) -> Clinic? {
   var clinic = Clinic {}
+  for spell in earlier { clinic.live(spell) }
+  if not earlier.is_empty() { clinic.begin_log() }
+
   for spell in spells { clinic.live(spell) }
   clinic.stop_clock()
   if clinic.has_hidden_reset { none } else { clinic }

@@ -36,7 +36,8 @@ spec fn ends_at(piece: Piece, start: Int) -> Int {
 }
 
 // Whether each check of the clock saw one that was right, one from outside the log, one that had
-// only just been reset, or some piece's.
+// only just been reset, one that was reset too near the download to be logged, one that stopped
+// too near the log's start to be logged, or some piece's.
 pub spec fn explain_clocks(
   log: LogFile,
   logger: Logger,
@@ -44,14 +45,29 @@ pub spec fn explain_clocks(
   starts: [Int],
 ) -> Bool {
   slack = evidence.margins.slack
+  unlogged = logger.interval * (1 + log.longest_loss)
   every check in evidence.checks {
     if check.clock is some(shown) {
       check.time - slack <= shown <= check.time + slack
         or not (logger.started <= check.time <= logger.downloaded)
-        or 0 <= shown - logger.factory <= logger.interval * (1 + log.longest_loss)
+        or 0 <= shown - logger.factory <= unlogged
+        or 0 <= shown - logger.factory <= unlogged + (check.time + slack - logger.downloaded)
+        or shown >= logger.factory
+          and check.time - slack <= logger.started + unlogged
+          and precedes_every_clock(log.pieces, logger, starts, check.time - slack)
         or shown >= logger.factory
           and some_piece_showed(log.pieces, starts, shown, check.time, slack)
     }
+  }
+}
+
+// Whether the first piece's clock may have had yet to be reset, or set, at `moment`.
+spec fn precedes_every_clock(pieces: [Piece], logger: Logger, starts: [Int], moment: Int) -> Bool {
+  if pieces.is_empty() or starts.is_empty() { return true }
+
+  match pieces[0].clock {
+    :set => moment <= starts[0]
+    :reset => moment + (pieces[0].first().stamp - logger.factory) <= starts[0]
   }
 }
 

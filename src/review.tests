@@ -1,7 +1,7 @@
 import ./clinic { Clinic, Event, Minutes, Spell, real }
 
-fn compare_with_truth(spells: [Spell], a: u8, b: u8) {
-  truth = clinic.after(spells) else return
+fn compare_with_truth(spells: [Spell], a: u8, b: u8, earlier: [Spell] = []) {
+  truth = clinic.after(spells, earlier) else return
   (from, to) = truth.period(a, b)
   review = truth.review(from, to)
 
@@ -18,6 +18,38 @@ fn compare_with_truth(spells: [Spell], a: u8, b: u8) {
 
 test "what really happened is within the bounds" (spells: List<Spell>, a: u8, b: u8) {
   compare_with_truth(spells, a, b)
+}
+
+test "what really happened is within the bounds of a log that begins partway" (
+  earlier: List<Spell>,
+  spells: List<Spell>,
+  a: u8,
+  b: u8,
+) {
+  compare_with_truth(spells, a, b, earlier)
+}
+
+// Generated histories seldom change the clock between the log's start and its first reading.
+test "a check of the clock is safe wherever the log begins" {
+  steps: [(Minutes, Event); 5] = [
+    (1, :cut(20, false)),
+    (11, :check_clock),
+    (1, :check_clock),
+    (1, :set_clock),
+    (1, :tear_next_line),
+  ]
+  (earlier_count, error) = (each(1..=4), each(-3, 3))
+  for choice in 0..steps.size.pow(3) {
+    middle = List.filled_by(3, n => steps[choice / steps.size.pow(n) % steps.size])
+    spells = ([steps[0]] + middle + [(41, :cut(60, false))]).map(((length, event)) => Spell {
+      length,
+      degrees: 5,
+      event,
+      error,
+    })
+
+    compare_with_truth(spells[earlier_count..], 0, 128, spells[..earlier_count])
+  }
 }
 
 // Generated histories seldom put a check among the readings that were missed next to a cut.
