@@ -155,6 +155,7 @@ fn Sighting.starts_for(self, pieces: [Piece], bounds: [Bound], at: Int, slack: I
 // Why a check of the clock wasn't used.
 table Doubt   | reason: Str {
   just_reset  | "the power may have failed again before any reading"
+  before_log  | "it may have been reset or set before the log's first reading"
   several_fit | "it fits more than one piece"
   no_reading  | "the log has no reading near it"
 }
@@ -167,6 +168,11 @@ spec fn explain_all(sightings: [Sighting], pieces: [Piece], starts: [Int], slack
   every sighting in sightings {
     some_piece_showed(pieces, starts, sighting.shown, sighting.time, slack)
   }
+}
+
+// How long the piece's clock is known to have run before its first reading.
+fn clock_age(piece: Piece, logger: Logger) -> Int {
+  if piece.clock == :reset { piece.first().stamp - logger.factory } else { 0 }
 }
 
 // Applies the checks of the logger's clock.
@@ -184,6 +190,12 @@ fn Placement.pin_all(edit self, log: LogFile, logger: Logger, evidence: Evidence
   // How long a clock can run with no reading, if it has missed at most one without leaving a line.
   reach = logger.interval * (1 + log.longest_loss)
 
+  // A clock that's seen up to this time may have stopped before it gave the log a reading.
+  var unlogged_until = logger.started + reach
+  if log.pieces.first() is some(piece) {
+    unlogged_until = min(unlogged_until, @bounds[0].starts.latest() - clock_age(piece, logger))
+  }
+
   var waiting = List<Sighting>()
   for check in evidence.checks {
     shown = check.clock else continue
@@ -193,8 +205,11 @@ fn Placement.pin_all(edit self, log: LogFile, logger: Logger, evidence: Evidence
     source = Source.check(check.line)
     if shown < logger.factory { fail Contradiction.evidence(source) }
 
-    if shown - logger.factory <= reach {
+    past_download = max(check.time + slack - logger.downloaded, 0)
+    if shown - logger.factory <= reach + past_download {
       @leave_out(source, :just_reset)
+    } else if check.time - slack <= unlogged_until {
+      @leave_out(source, :before_log)
     } else {
       waiting.push(Sighting { source, time: check.time, shown })
     }

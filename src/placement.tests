@@ -117,9 +117,17 @@ test "a clock that's right, has just restarted or was seen outside the log pins 
   expect starts_of(place(log_of([0, 30]), logger, sightings([seen]))) == [[(0, 70)]]
 }
 
+test "a check at the log's start only pins a clock that must have been running by then" {
+  fresh = place(log_of([0, 30]), logger, sightings([(10, 20)]))
+  expect starts_of(fresh) == [[(0, 70)]]
+  expect fresh.notes.map(note => note.message) == ["clock not used: {Doubt.before_log.reason}"]
+
+  expect starts_of(place(log_of([500, 530]), logger, sightings([(0, 495)]))) == [[(5, 5)]]
+}
+
 test "a clock that no piece can have shown is refused" {
   expect place(log_of([0, 30]), logger, sightings([
-    each((50, 51), (10, 20), (50, -1)),
+    each((50, 51), (11, 20), (50, -1)),
   ])) fails :evidence(:check(2))
   expect place(log_of([real, real + 90]), logger, sightings([(50, real + 20)])) fails :evidence(
     :check(2)
