@@ -43,6 +43,20 @@ test "a torn line that could hide a reset ends the piece" {
   expect lines_by_piece(parse(text, none, logger)) == [[2], [4, 6]]
 }
 
+test "a reset is seen even if the logger is a few seconds slower to start than last time" {
+  first = "time,temperature\n2000-01-01 00:00:03,5\n"
+  flicker = "{first}2000-01-01 00:00:05,14\n2000-01-01 00:10:04,13\n"
+  expect lines_by_piece(parse(flicker, none, logger)) == [[2], [3, 4]]
+
+  missed_and_torn = "{first}20\n2000-01-01 00:20:05,13\n"
+  expect lines_by_piece(parse(missed_and_torn, none, logger)) == [[2], [4]]
+}
+
+test "a reset is seen even if every line of its first day was rejected" {
+  text = "time,temperature\n2000-01-03 00:00,5\n" + "20\n".repeat(144) + "2000-01-02 00:00,5\n"
+  expect lines_by_piece(parse(text, none, logger)) == [[2], [147]]
+}
+
 test "a log is refused if it has no header, or goes back without a reset" {
   expect parse(each("", "2026-03-02 10:00,5\n", "time\n1\n"), none, logger) fails Remark {
     line: 1,
