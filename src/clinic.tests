@@ -20,6 +20,7 @@ pub type Minutes = Int where 1 <= it <= 90
 pub type WatchError = Int where -slack <= it <= slack
 pub type Degrees = Int where 0 <= it <= 14
 pub type Misses = Int where 1 <= it <= 5
+pub type Delay = Int where 0 <= it <= 4
 
 // What happens at the end of a spell.
 pub type Event =
@@ -30,7 +31,13 @@ pub type Event =
   | tear_next_line
   | miss(readings: Misses)  // These leave no line at all.
 
-pub data Spell { length: Minutes, degrees: Degrees, event: Event, error: WatchError }
+pub data Spell {
+  length: Minutes,
+  degrees: Degrees,
+  event: Event,
+  error: WatchError,
+  delay: Delay = 0,  // from the end of a cut until the first reading is due
+}
 
 // A clock that has yet to give a whole reading since it was reset, or since the log began.
 pub data Restart {
@@ -73,7 +80,7 @@ fn Clinic.take_reading(edit self, degrees: Int) {
   }
 
   @log.add("{stamps.show(@shown)},{degrees}\n")
-  if @restart is some(restart) and @last_stamp < @shown and (@torn == 0 or restart.missed > 1) {
+  if @restart is some(restart) and @last_stamp < @shown and restart.missed > min(@torn, 1) {
     @has_hidden_reset = true
   }
 
@@ -123,7 +130,7 @@ pub fn Clinic.live(edit self, spell: Spell) {
       @fridge.grow_by(held, @fridge[now - 1])
       @fridge.grow_by(length - held, spell.degrees + length / 10)
       @stop_clock()
-      (@shown, @uptime, @restart) = (factory, 0, Restart {})
+      (@shown, @uptime, @restart) = (factory, -spell.delay, Restart { is_late: spell.delay > 0 })
     }
     :check_clock => {
       @check_sheet.add("{written},,{stamps.show(@shown)}\n")

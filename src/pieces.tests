@@ -32,5 +32,31 @@ test "a stamp that no reset explains is refused" {
   expect split([2 * day, day]) fails :backward
 }
 
+type Interval = Int where 1 <= it <= day
+type Count = Int where 0 <= it <= 200
+
+// Each run's first reading is due somewhere in its first interval.
+test "a reset that loses lines and misses at most one reading begins a piece" (
+  interval: Interval,
+  previous: u32,
+  phase: u32,
+  lost: Count,
+  has_missed: Bool,
+) {
+  long_log = Logger { ..logger, downloaded: real + 400 * day, interval }
+  stamp = Int(phase) % interval + interval * (1 + lost + if has_missed { 1 } else { 0 })
+
+  var pieces = List<Piece>()
+  before = Reading { line: 1, stamp: Int(previous) % (400 * day), celsius: 5 }
+  add_reading(edit pieces, before, long_log)
+  add_reading(edit pieces, Reading { line: 2, stamp, celsius: 5, lost_before: 1 + lost }, long_log)
+  expect pieces.size == 2
+}
+
+test "a clock that runs on is one piece, even if its readings come a little early or late" {
+  (first, jitter) = (each(0, 3, 599, 600), each(-5, 0, 5))
+  expect split([first, first + 600 + jitter, first + 1200]).size == 1
+}
+
 expect logger.can_tell_resets()
 expect not Logger { ..logger, factory: real - 22 * day }.can_tell_resets()
