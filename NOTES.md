@@ -18,7 +18,7 @@
 ## Other rules
 - A stamp from `--started` to `--downloaded` is from a set clock. One from the factory date to halfway to `--started` is from a reset clock. Any other is rejected, as is one that would make a piece longer than the log.
 - The factory date has to be more than twice the log's length, plus two days, before `--started`, so that the two kinds can't be confused.
-- A piece begins where the clock changes between set and reset, and where a reset clock goes back to, or repeats, a time on the factory date. It also begins after rejected lines that could hide a reset.
+- A piece begins where the clock changes between set and reset, and where a reset clock goes back to, or repeats, a time on the factory date. It also begins after rejected lines that could hide a reset, and at a reading in a reset clock's first two intervals that comes less than half an interval after the one before.
 - Any other repeated stamp is rejected. Any other step back refuses the whole log, since either line could be the wrong one.
 - A temperature that isn't a number from -273.15 to 500, with at most four decimal places, is listed as rejected. Its stamp still counts for splitting.
 - Both ends of the safe range are in range, and too cold is as out of range as too warm.

@@ -55,7 +55,7 @@ The exit code is 0 for a report, even of a warm fridge, and 1 for a report with 
 
 ## What it can't see
 A logger may miss any number of readings, and checks of its clock allow for that. But a reset has to leave a trace, and these may not:
-- A reset after which the stamps don't step back, if it left no rejected line, or if the logger then missed more than one reading without leaving a line. Two pieces are then taken for one.
+- A reset after which the stamps don't step back. It's still seen if it left a rejected line, or two stamps less than half an interval apart, so long as the logger missed at most one reading without leaving a line. Otherwise two pieces are taken for one.
 - A clock that gave the log no whole reading, if it ran in it for more than an interval, plus one for each rejected line. A check of that clock may then be taken for another piece's.
 
 The bounds can be wrong in those cases. Clock drift isn't allowed for either.

@@ -189,8 +189,8 @@ test "a piece that fits on either side of an outage shows both" with scenarios {
 test "another logger and range, with seconds that aren't rounded" with scenarios {
   with_tool(() => {
     write_file("log", "time,temperature\n01/01/2010 00:00:00,-20\n01/01/2010 00:01:30,-20\n")
-    printed =
-      run_command("{usual} --factory 2010-01-01 --format '%d/%m/%Y %T' --low -25 --high -15").stdout
+    logger = "--every 90s --factory 2010-01-01 --format '%d/%m/%Y %T'"
+    printed = run_command("{usual} {logger} --low -25 --high -15").stdout
     expect printed.contains("In range        1 min 30 s")
       and printed.contains("at most 358 min 30 s")
   })

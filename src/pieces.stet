@@ -70,18 +70,19 @@ pub table Refusal | message: Str {
 fn begins_piece(current: Piece, reading: Reading, clock: ClockState, logger: Logger) -> Bool {
   if clock != current.clock { return true }
 
-  (previous, stamp) = (current.last().stamp, reading.stamp)
+  (previous, stamp, lost) = (current.last().stamp, reading.stamp, reading.lost_before)
+
+  // Whether this may be a new clock's first whole reading, after the lost lines and a missed one.
+  may_be_first = clock == :reset and (stamp - logger.factory) / (lost + 2) < logger.interval
   if stamp > previous {
     if current.offset(stamp) > logger.downloaded - logger.started { fail Refusal.out_of_reach }
 
-    // If the lines just after a reset were lost, its stamps may never be seen to go back.
-    lost = reading.lost_before
-    return clock == :reset
-      and lost > 0
-      and (stamp - logger.factory).ceil_div(lost + 1) <= logger.interval
+    // The stamps don't go back if a reset's first lines were lost, or if the logger was slower to
+    // start than last time, which looks like a reading that came far too soon.
+    return may_be_first and (lost > 0 or 2 * (stamp - previous) < logger.interval)
   }
 
-  if clock == :reset and stamp < logger.factory + day { return true }
+  if may_be_first or clock == :reset and stamp < logger.factory + day { return true }
   fail if stamp == previous { Refusal.repeated } else { Refusal.backward }
 }
 

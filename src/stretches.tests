@@ -25,6 +25,6 @@ test "a missing reading is unknown time, even between cold ones" {
 }
 
 test "an early reading cuts short the one before, and the last is seen but has no time" {
-  expect divide([(0, "9"), (4, "5"), (14, "1")])
-    == [(0, 4, :out_of_range), (4, 14, :in_range), (14, 14, :out_of_range)]
+  expect divide([(20, "9"), (24, "5"), (34, "1")])
+    == [(20, 24, :out_of_range), (24, 34, :in_range), (34, 34, :out_of_range)]
 }
