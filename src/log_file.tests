@@ -31,6 +31,13 @@ test "a bad line is rejected, and spoils no other" {
   expect lines_by_piece(log) == [[2, 4]] and log.rejected.map(remark => remark.line) == [3]
 }
 
+test "a stamp that was torn at the end of its line isn't read as an earlier time" {
+  (before, format) = (each("07:00", "07:30"), each(none, some("%F %R")))
+  text = "temperature,time\n5,2026-03-02 {before}\n12,2026-03-02 07:4\n9,2000-01-01 00:00\n"
+  log = parse(text, format.map(it => copy it), logger)
+  expect lines_by_piece(log) == [[2], [4]] and log.rejected.map(remark => remark.line) == [3]
+}
+
 test "a line with no temperature still shows a reset" {
   text = "time,temperature\n2000-01-01 00:10,5\n2000-01-01 00:00,ERR\n2000-01-01 00:20,5\n"
   log = parse(text, none, logger)
