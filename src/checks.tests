@@ -4,7 +4,12 @@ test "checks are read, and a mistake in one refuses the file" {
   expect parse("{header}1970-01-01 00:01,,1970-01-01 00:00")
     == [Check { line: 2, time: 60, clock: 0 }]
   expect parse(
-    header + each("2026-02-30 08:00,5,", "2026-03-02 08:00,cold,", "2026-03-02 08:00,5,03:15")
+    header + each(
+      "2026-02-30 08:00,5,",
+      "2026-03-02 08:00,cold,",
+      "2026-03-02 08:00,5,03:15",
+      "2026-03-02 08:00,5,2000-01-01 03:1",
+    )
   ) fails rows.Remark { line: 2, .. }
 }
 

@@ -38,6 +38,32 @@ test "a stamp that was torn at the end of its line isn't read as an earlier time
   expect lines_by_piece(log) == [[2], [4]] and log.rejected.map(remark => remark.line) == [3]
 }
 
+test "wherever a line is torn, it's rejected or keeps its minute" {
+  (format, stamp) = each(
+    ("", "2026-03-12 17:45"),
+    ("", "2026-03-12 17:45:30"),
+    ("%d/%m/%y %H:%M", "12/3/26 17:45"),
+    ("%F %I:%M %p", "2026-03-12 5:45 PM"),
+    ("%R %F", "17:45 2026-03-12"),
+    ("%R %d/%m/%y", "17:45 12/03/26"),
+  )
+  (header, line) = each(("time,temperature", "{stamp},5"), ("temperature,time", "5,{stamp}"))
+  custom: Text? = if format == "" { none } else { copy format }
+
+  for size in 1..=line.size {
+    log = parse("{header}\n{line[..size]}\n", custom, logger)
+    match log.pieces.first() {
+      some(piece) => expect piece.first().stamp / 60 == 1_773_337_500 / 60
+      none => expect size < line.size and log.rejected.size == 1
+    }
+  }
+}
+
+test "a log that doesn't pad its numbers is read, if a comma shows that each stamp is whole" {
+  log = parse("time,temperature\n2026-3-2 6:5:0,4\n", none, logger)
+  expect log.pieces[0].first().stamp == 1_772_431_500
+}
+
 test "a line with no temperature still shows a reset" {
   text = "time,temperature\n2000-01-01 00:10,5\n2000-01-01 00:00,ERR\n2000-01-01 00:20,5\n"
   log = parse(text, none, logger)

@@ -38,6 +38,7 @@ test "outages are read, and a mistake in one refuses the file" {
     "2026-03-02 10:00,2026-03-02 09:00",
     "2026-02-30 10:00,2026-03-02 11:00",
     "2026-03-02 10:00",
+    "2026-03-02 10:00,2026-03-02 11:3",
   )
   expect parse("start,end\n{bad}\n") fails rows.Remark { line: 2, .. }
 }
