@@ -20,6 +20,7 @@
 - The factory date has to be more than twice the log's length, plus two days, before `--started`, so that the two kinds can't be confused.
 - A piece begins where the clock changes between set and reset, and where a reset clock goes back to, or repeats, a time on the factory date. It also begins after rejected lines that could hide a reset, and at a reading in a reset clock's first two intervals that comes less than half an interval after the one before.
 - Any other repeated stamp is rejected. Any other step back refuses the whole log, since either line could be the wrong one.
+- A time that ends its line, and could take another digit, as `07:4` could, is taken for torn and isn't read.
 - A temperature that isn't a number from -273.15 to 500, with at most four decimal places, is listed as rejected. Its stamp still counts for splitting.
 - Both ends of the safe range are in range, and too cold is as out of range as too warm.
 - A line that can't be read in the checks or the outages refuses the run.

@@ -23,8 +23,8 @@ fn parse_check(row: Row) -> Check {
   celsius = temperature.parse(cells[1])
   if celsius is none and cells[1] != "" { fail row.remark("the temperature can't be read") }
 
-  clock: Stamp? = if cells[2] == "" { none } else { row.stamp(cells[2]) }
-  Check { line: row.line, time: row.stamp(cells[0]), celsius, clock }
+  clock: Stamp? = if cells[2] == "" { none } else { row.stamp(2) }
+  Check { line: row.line, time: row.stamp(0), celsius, clock }
 }
 
 type Disagreement = warmer | colder

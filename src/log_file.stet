@@ -1,7 +1,6 @@
 // Reads the logger's file.
 import ./pieces { Logger, Piece, Reading }
 import ./rows { Remark, Row }
-import ./stamps { Calendar }
 import ./temperature
 
 pub data LogFile {
@@ -11,14 +10,9 @@ pub data LogFile {
 }
 
 fn parse_reading(row: Row, format: Text?, lost_before: Size) -> Reading {
-  cells = row.cells()
-  parsed = match format {
-    some(custom) => Calendar.parse(cells[0], custom)
-    none => stamps.parse_standard(cells[0])
-  }
-
-  stamp = parsed else fail row.remark("the stamp is impossible, or not in the log's format")
-  Reading { line: row.line, stamp, celsius: temperature.parse(cells[1]), lost_before }
+  stamp = row.parse_stamp(0, format)
+    else fail row.remark("the stamp is impossible, or not in the log's format")
+  Reading { line: row.line, stamp, celsius: temperature.parse(row.cells()[1]), lost_before }
 }
 
 // `format` is strptime's, or none for the standard one. A bad line is rejected by itself.

@@ -7,8 +7,7 @@ pub data Outage { line: Int, start: Stamp, end: Stamp }
 
 pub fn parse(contents: [u8]) -> List<Outage> {
   rows.read(contents, ["start", "end"]).map(row => {
-    cells = row.cells()
-    outage = Outage { line: row.line, start: row.stamp(cells[0]), end: row.stamp(cells[1]) }
+    outage = Outage { line: row.line, start: row.stamp(0), end: row.stamp(1) }
     if outage.end < outage.start { fail row.remark("the outage ends before it starts") }
     outage
   })

@@ -15,6 +15,11 @@ pub fn parse_standard(text: Str) -> Stamp? {
   Calendar.parse(text, if text.count(":") == 2 { "%Y-%m-%d %H:%M:%S" } else { "%Y-%m-%d %H:%M" })
 }
 
+// `format` is strptime's, or none for the standard one.
+pub fn parse(text: Str, format: Text?) -> Stamp? {
+  if format is some(custom) { Calendar.parse(text, custom) } else { parse_standard(text) }
+}
+
 // Writes a stamp as `parse_standard` reads it, with seconds only if it has some.
 pub fn show(stamp: Stamp) -> Text {
   moment = Moment.from_seconds(stamp)
