@@ -217,6 +217,14 @@ test "the time of a rejected line isn't covered by the reading before it" with s
   })
 }
 
+test "a check with a two-digit year is refused, and not silently ignored" with scenarios {
+  with_tool(() => {
+    write_file("checks", "time,temperature,logger_clock\n02-03-26 12:00,15,\n")
+    expect run_command("{usual} --checks checks")
+      == refusal("checks: line 2: expected a time that exists, such as 2026-03-01 08:30")
+  })
+}
+
 test "bad options get no report" with scenarios {
   (option, message) = each(
     ("--from '2026-02-30 08:00'", "--from needs a time that exists"),
