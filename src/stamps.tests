@@ -38,6 +38,15 @@ test "glibc reads back what Stet's calendar writes" (stamp: Stamp) {
   expect parse_standard(show(stamp)) == stamp
 }
 
+test "a date is only read if it begins with its year in full" (stamp: Stamp) {
+  (date, some(clock)) = show(stamp).cut(' ') else panic("a stamp has a date and a time")
+  [year, month, day] = date.split('-').list() else panic("a date has three parts")
+  short = year[each(1..=3)..]
+  for written in ["{short}-{month}-{day}", "{day}-{month}-{short}", "{day}-{month}-{year}"] {
+    expect parse_standard("{written} {clock}") is none
+  }
+}
+
 test "glibc and Stet's calendar agree on which days exist" {
   year = each(1900, 2000, 2024, 2026)
   for month in 0..=13 {
