@@ -23,8 +23,7 @@ pub fn Row.cells(self) -> [Text] {
 
 pub fn Row.remark(self, message: Str) -> Remark { Remark { line: @line, message } }
 
-// Reads one of this row's cells as `stamps.parse` does, but fails if it may be only part of a
-// stamp.
+// Reads one of this row's cells as `stamps.parse` does, but fails if it may have been cut short.
 pub fn Row.parse_stamp(self, at: Int, format: Text?) -> Stamp? {
   cell = @cells()[at]
 

@@ -12,6 +12,9 @@ pub port Calendar {
 
 // Reads a stamp such as "2026-03-01 08:30", which may have seconds too.
 pub fn parse_standard(text: Str) -> Stamp? {
+  // strptime would take 02-03-26 for a day in the year 2.
+  if text.trim_start().find('-') != 4 { return none }
+
   Calendar.parse(text, if text.count(":") == 2 { "%Y-%m-%d %H:%M:%S" } else { "%Y-%m-%d %H:%M" })
 }
 
