@@ -125,6 +125,10 @@ test "a check at the log's start only pins a clock that must have been running b
   expect starts_of(place(log_of([500, 530]), logger, sightings([(0, 495)]))) == [[(5, 5)]]
 }
 
+test "a check that a later one shows to be impossible is refused" {
+  expect place(log_of([0, 20]), logger, sightings([(60, 45), (90, 15)])) fails :evidence(:check(2))
+}
+
 test "a clock that no piece can have shown is refused" {
   expect place(log_of([0, 30]), logger, sightings([
     each((50, 51), (11, 20), (50, -1)),
