@@ -129,6 +129,27 @@ test "a check that a later one shows to be impossible is refused" {
   expect place(log_of([0, 20]), logger, sightings([(60, 45), (90, 15)])) fails :evidence(:check(2))
 }
 
+// The bounds, and what was noted of each check, or none if the checks are refused.
+fn outcome_of(log: LogFile, checks: List<Check>, slack: Size) -> (List<Bound>, Set<Text>)? {
+  placed = place(log, logger, Evidence { checks, margins: Margins { slack } }) catch _ {
+    return none
+  }
+
+  (placed.bounds, Set.of(placed.notes.map(note => "{note.source}: {note.message}")))
+}
+
+test "the order of the checks makes no difference" {
+  stamps: [List<Int>; 3] = [[0, 20], [0, 30, 0, 20], [0, 10, 0, 30, 15, 35]]
+  (log, slack) = (log_of(stamps[each(0..3)]), each(0, 4))
+  seen = List.filled_by(60, n => (14 + 9 * (n / 6), 11 + 7 * (n % 6)))
+  for at, one in seen {
+    for other in seen[..at] {
+      checks = sightings([one, other]).checks
+      expect outcome_of(log, checks, slack) == outcome_of(log, checks.reversed(), slack)
+    }
+  }
+}
+
 test "a clock that no piece can have shown is refused" {
   expect place(log_of([0, 30]), logger, sightings([
     each((50, 51), (11, 20), (50, -1)),
