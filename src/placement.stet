@@ -196,7 +196,7 @@ fn Placement.pin_all(edit self, log: LogFile, logger: Logger, evidence: Evidence
     unlogged_until = min(unlogged_until, @bounds[0].starts.latest() - clock_age(piece, logger))
   }
 
-  var waiting = List<Sighting>()
+  var sightings = List<Sighting>()
   for check in evidence.checks {
     shown = check.clock else continue
     is_right = (shown - check.time).abs() <= slack
@@ -211,32 +211,37 @@ fn Placement.pin_all(edit self, log: LogFile, logger: Logger, evidence: Evidence
     } else if check.time - slack <= unlogged_until {
       @leave_out(source, :before_log)
     } else {
-      waiting.push(Sighting { source, time: check.time, shown })
+      sightings.push(Sighting { source, time: check.time, shown })
     }
   }
 
-  // Pinning one piece narrows the others, which can settle whose clock another check saw.
+  // Pinning one piece narrows the others, which can change what any other check says. So they're
+  // all tried until nothing changes, and their order makes no difference.
   loop {
     invariant every starts: [Int] {
       if order.allows(old @bounds, starts) and explain_clocks(log, logger, evidence, starts) {
-        order.allows(@bounds, starts) and explain_all(waiting, log.pieces, starts, slack)
+        order.allows(@bounds, starts) and explain_all(sightings, log.pieces, starts, slack)
       }
     }
 
-    var unsettled = List<Sighting>()
-    for sighting in waiting {
-      if not @pin(log.pieces, sighting, reach, slack) { unsettled.push(sighting) }
+    bounds_before = copy @bounds
+    var doubts = List<(Source, Doubt)>()
+    for sighting in sightings {
+      if @pin(log.pieces, sighting, reach, slack) is some(doubt) {
+        doubts.push((sighting.source, doubt))
+      }
     }
 
-    if unsettled.size == waiting.size { break }
-    waiting = unsettled
+    if @bounds == bounds_before {
+      for (source, doubt) in doubts { @leave_out(source, doubt) }
+      return
+    }
   }
-
-  for sighting in waiting { @leave_out(sighting.source, :several_fit) }
 }
 
-// Every reset clock shows the same stamps, so this returns false if several pieces fit.
-fn Placement.pin(edit self, pieces: [Piece], sighting: Sighting, reach: Int, slack: Int) -> Bool {
+// Returns why the sighting can't be used, if it can't. Every reset clock shows the same stamps, so
+// several pieces may fit.
+fn Placement.pin(edit self, pieces: [Piece], sighting: Sighting, reach: Int, slack: Int) -> Doubt? {
   proved require are_bounds_of(@bounds, pieces)
   claim if succeeds { are_bounds_of(@bounds, pieces) }
   claim every starts: [Int] {
@@ -257,7 +262,7 @@ fn Placement.pin(edit self, pieces: [Piece], sighting: Sighting, reach: Int, sla
     }
 
     if not bound.starts.overlaps(sighting.starts_for(pieces, @bounds, at, slack)) { continue }
-    if found is not none { return false }
+    if found is not none { return :several_fit }
     found = at
   }
 
@@ -267,12 +272,14 @@ fn Placement.pin(edit self, pieces: [Piece], sighting: Sighting, reach: Int, sla
   if not (pieces[only].first().stamp - reach
       <= sighting.shown
       <= pieces[only].last().stamp + reach) {
-    @leave_out(sighting.source, :no_reading)
-    return true
+    return :no_reading
   }
 
   window = sighting.starts_for(pieces, @bounds, only, slack)
-  @bounds[only].starts = @bounds[only].starts.within(window.first, window.last)
+  left = @bounds[only].starts.within(window.first, window.last)
+  if left == @bounds[only].starts { return none }
+
+  @bounds[only].starts = left
   if not order.tighten(edit @bounds) { panic("every start that was left belongs to a placement") }
-  true
+  none
 }
