@@ -2,6 +2,11 @@
 
 ## Open questions
 - **How many readings can a logger miss without leaving a line?** Taken as any number, except just after a reset. If the log could hide a whole run of the clock, of any length, hardly any check of the clock could be used. So rules 5 and 6 can't cover the resets that README.md lists under "What it can't see".
+- **Can a log hold the same readings twice, as from two downloads joined together?** Taken as no. A repeat that goes back to the factory date looks like a reset, so its cold time counts twice if there's room for it. Refusing a piece whose first stamp needs more time than there was would catch some repeats, and narrow the bounds, but one garbled stamp could then refuse a log.
+- **Can the fridge be warm between two cold readings?** Taken as no. So a true check of 12 °C between two readings of 5 °C moves a reset piece away from where it was, or refuses the run. The alternative is to give such a check only a note, and lose what temperatures say about the pieces.
+- **Does the logger ever read faster than `--every`, as in an alarm?** Taken as not just after a reset, where that looks like another reset. If it does, those readings become pieces with no length, and up to two intervals become unknown.
+- **Should a listed outage cut short the reading before it, in a set clock's piece?** Taken as no. If the clock was set again before the next reading, the one before the cut stands for a whole interval, and the outage gets a note.
+- **Should `--readings` show the notes and the rejected lines?** Taken as no. It only counts the rejected lines, so evidence that wasn't used goes unmentioned.
 - **What does a handwritten check hold?** The spec doesn't say. Here it has the real time, with a temperature, or what the logger's clock showed, or both.
 - **Is every power cut on the list of outages?** Taken as no. A piece never spans a listed outage, but a reset needn't match one.
 - **Does the logger record during a cut?** Taken as no, since it loses its clock.

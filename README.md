@@ -58,12 +58,16 @@ A logger may miss any number of readings, and checks of its clock allow for that
 - A reset after which the stamps don't step back. It's still seen if it left a rejected line, or two stamps less than half an interval apart, so long as the logger missed at most one reading without leaving a line. Otherwise two pieces are taken for one.
 - A clock that gave the log no whole reading, if it ran in it for more than an interval, plus one for each rejected line. A check of that clock may then be taken for another piece's.
 
-The bounds can be wrong in those cases. Clock drift isn't allowed for either.
+The bounds can be wrong in those cases. Nor does it allow for:
+- Clock drift.
+- Readings that are in the log twice. They can pass for a new piece, and be counted twice.
+- A warm or cold spell that falls wholly between two readings. A check that saw it can misplace a piece, or refuse the run.
+- A temperature that was torn to another number, as 25 is to 2. If it ends its piece, it's shown but stands for no time.
 
 ## What's proved
 The proofs start from the pieces, the checks and the outages as they were read, and end at the numbers that are handed over for printing. A *placement* gives every piece a real start.
 
-- **No possible time is ruled out.** If the order, the outages and the checks allow a placement, the run isn't refused for a contradiction, and each piece's bounds include it. src/possible.stet says what they allow. It takes each piece for one run of the clock, so it doesn't cover the resets that can't be seen. That the evidence narrows the bounds as far as it should is only tested.
+- **No possible time is ruled out.** If the order, the outages and the checks allow a placement, the run isn't refused for a contradiction, and each piece's bounds include it. src/possible.stet says what they allow. It takes each piece for one run of the clock, and the readings for the truth, so it doesn't cover what can't be seen. Refusing a contradiction, and narrowing the bounds as far as the evidence should, are only tested.
 - The pieces can all start at their earliest, or all at their latest, and every start that's left belongs to some placement within the bounds.
 - **Time without a reading is never counted as cold.** In every placement within the bounds, readings in range stand for at least the "In range" time, and in one of them for exactly that. The same goes for "Out of range".
 - "At least" is the time out of range, and "at most" is all of the period that isn't counted in range. In every possible placement, "at most" has room for each second that had no cold reading in the interval before it.
@@ -74,9 +78,9 @@ The proofs start from the pieces, the checks and the outages as they were read, 
 ## What's only tested
 - The C code, against Stet's own calendar and a list of impossible stamps.
 - Reading the options and the files, which lines are rejected, and where the log is split.
-- How narrow the bounds are: by order, against a list of every placement of small logs, and by outages and checks, on examples and small generated pieces.
+- How narrow the bounds are: by order, against a list of every placement of small logs, and by outages and checks, on examples and small generated pieces. Two checks of the clock have to give the same result in either order.
 - The timeline's rows, and writing numbers and times as text, under the right labels.
-- The review as a whole, on generated histories of cuts, checks, torn lines and missed readings, leaving out only those with a reset that can't be seen. The printed output is read back. Each reading's true time, and the true time out of range, have to be within the bounds. The timeline has to cover the period in order, within its printed starts and lengths, with the right state for every minute.
+- The review as a whole, on generated histories of cuts, slow starts, checks, torn lines and missed readings, leaving out only those with a reset that can't be seen. The printed output is read back. Each reading's true time, and the true time out of range, have to be within the bounds. The timeline has to cover the period in order, within its printed starts and lengths, with the right state for every minute.
 - Speed. test/year.py runs a year of readings, one a minute, whose report takes about half a second.
 
 Overflow and indexes are checked at run time wherever the compiler can't rule out a fault, so the proofs are about runs that don't panic.
