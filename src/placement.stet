@@ -187,7 +187,7 @@ fn Placement.pin_all(edit self, log: LogFile, logger: Logger, evidence: Evidence
 
   slack = evidence.margins.slack
 
-  // How long a clock can run with no reading, if it has missed at most one without leaving a line.
+  // How long a clock is taken to be able to run with no whole reading.
   reach = logger.interval * (1 + log.longest_loss)
 
   // A clock that's seen up to this time may have stopped before it gave the log a reading.
