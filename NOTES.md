@@ -1,16 +1,7 @@
 # Notes
 
 ## Open questions
-- **How many readings can a logger miss without leaving a line?** Taken as any number, except just after a reset. If the log could hide a whole run of the clock, of any length, hardly any check of the clock could be used. So rules 5 and 6 can't cover the resets that README.md lists under "What it can't see".
-- **Can a log hold the same readings twice, as from two downloads joined together?** Taken as no. A repeat that goes back to the factory date looks like a reset, so its cold time counts twice if there's room for it. Refusing a piece whose first stamp needs more time than there was would catch some repeats, and narrow the bounds, but one garbled stamp could then refuse a log.
-- **Can the fridge be warm between two cold readings?** Taken as no. So a true check of 12 °C between two readings of 5 °C moves a reset piece away from where it was, or refuses the run. The alternative is to give such a check only a note, and lose what temperatures say about the pieces.
-- **Does the logger ever read faster than `--every`, as in an alarm?** Taken as not just after a reset, where that looks like another reset. If it does, those readings become pieces with no length, and up to two intervals become unknown.
-- **Should a listed outage cut short the reading before it, in a set clock's piece?** Taken as no. If the clock was set again before the next reading, the one before the cut stands for a whole interval, and the outage gets a note.
-- **Should `--readings` show the notes and the rejected lines?** Taken as no. It only counts the rejected lines, so evidence that wasn't used goes unmentioned.
-- **What does a handwritten check hold?** The spec doesn't say. Here it has the real time, with a temperature, or what the logger's clock showed, or both.
-- **Is every power cut on the list of outages?** Taken as no. A piece never spans a listed outage, but a reset needn't match one.
-- **Does the logger record during a cut?** Taken as no, since it loses its clock.
-- **Does an impossible stamp reject its line, or the whole log?** Its line. The report lists it, and its time is unknown.
+None.
 
 ## Rules that must always hold
 1. Time without a reading is never counted as safely cold.
@@ -19,8 +10,21 @@
 4. An impossible stamp, such as 30 February, is rejected, and never moved to a day that exists.
 5. A time for a piece is never ruled out while the order, the checks and the outages allow it.
 6. The true time out of range is never below the least that's printed, nor above the greatest.
+7. However the pieces really lay, an alarm that may have been reached between the outer ends, by a spell that touches the period, is never ruled out.
+8. An alarm is `CERTAIN` only if readings past its limit stand for its whole length, unbroken.
+9. `--alarms` adds its two sections, and changes neither the rest of the report nor the exit code.
 
 ## Other rules
+- A logger may miss any number of readings without leaving a line, except just after a reset. If the log could hide a whole run of the clock, hardly any check of the clock could be used. So rules 5 to 8 can't cover the resets that README.md lists under "What it can't see".
+- A log is taken never to hold the same readings twice. A repeat that goes back to the factory date looks like a reset, so its time counts twice if there's room for it.
+- The fridge is taken never to be warm between two cold readings. So a check of 12 °C between two readings of 5 °C moves a reset piece away, or refuses the run.
+- The logger is taken not to read faster than `--every` just after a reset. If it does, those readings become pieces with no length, and up to two intervals become unknown.
+- A listed outage doesn't cut short the reading before it in a set clock's piece. That reading stands for a whole interval, and the outage gets a note.
+- `--readings` shows neither the notes nor the rejected lines. It only counts the rejected lines.
+- A handwritten check has the real time, with a temperature, or what the logger's clock showed, or both.
+- The list of outages needn't have every power cut. A reset piece never spans a listed outage, but a reset needn't match one.
+- The logger records nothing during a cut.
+- An impossible stamp rejects its line, and not the whole log. The report lists the line, and its time is unknown.
 - A stamp from `--started` to `--downloaded` is from a set clock. One from the factory date to halfway to `--started` is from a reset clock. Any other is rejected, as is one that would make a piece longer than the log.
 - The factory date has to be more than twice the log's length, plus two days, before `--started`, so that the two kinds can't be confused.
 - A piece begins where the clock changes between set and reset, and where a reset clock goes back to, or repeats, a time on the factory date. It also begins after rejected lines that could hide a reset, and at a reading in a reset clock's first two intervals that comes less than half an interval after the one before.
@@ -34,3 +38,13 @@
 - A written temperature that's out of range gets a note, and adds no minutes.
 - A gap's printed length is a safe bound, and may be wider than any placement gives.
 - `--format` has to give the date, the hour and the minute, and can't name a time zone.
+
+### Alarms
+- A temperature is past the heat limit if it's above `--high`, and past the freeze limit if it's at or below `--freeze-at` (-0.5). `--heat-for` (10h) and `--freeze-for` (60m) give the alarms' lengths.
+- These are refused with exit 2, naming the option: a length that isn't a whole number of seconds above 0, a `--freeze-at` that isn't below `--low` (even the default one), any of those three options without `--alarms`, and `--alarms` with `--readings`.
+- Time is clear if a reading that isn't past the limit stands for it. A spell is all that lies between one stretch of clear time and the next, across gaps and resets, so a reading that stands for no time ends none. The outer ends are `--started` and `--downloaded`, or `--from` and `--to` where those are wider.
+- Where no placement leaves any time and no reading is past the limit, there's no spell, whatever was written down.
+- A spell's least length is its longest unbroken run, in one piece, that readings past the limit stand for. Its greatest runs from its earliest start to its latest end, or by the piece's clock if both ends are in one piece. One that reaches an outer end with something seen has no greatest.
+- Seen is the worst temperature past the limit among all of a spell's readings, and the checks timed from its earliest start to its latest end, inclusive and without slack. A check adds no minutes and ends no spell.
+- A spell is `CERTAIN` if its least is at least the alarm's length. Otherwise it's `ruled out` if its greatest is less than that, and else `POSSIBLE` if something was seen, or `UNKNOWN` if nothing was.
+- Each spell that may touch the period, if only at one end, is listed whole, unless it's ruled out with nothing seen. The heading gives the worst verdict listed, or `ruled out` with no table.
