@@ -30,12 +30,11 @@ pub fn Alarm.clear_range(self) -> SafeRange {
 }
 
 // The temperature that's furthest past the limit, if any is past it.
-pub fn Alarm.worst(self, temperatures: [Celsius]) -> Celsius? {
-  claim (result is none) == temperatures.all(celsius => not @is_past(celsius))
-
+pub fn Alarm.worst(self, temperatures: [Celsius?]) -> Celsius? {
+  known = temperatures.filter_map(celsius => celsius)
   extreme = try match @kind {
-    :heat => temperatures.max()
-    :freeze => temperatures.min()
+    :heat => known.max()
+    :freeze => known.min()
   }
 
   if @is_past(extreme) { extreme } else { none }

@@ -9,7 +9,7 @@ test "the heat limit itself is clear, and the freeze limit itself is past" {
 }
 
 test "the worst temperature is the furthest past the limit" {
-  expect heat.worst([9, -3, 12, 5]) == 12 and freeze.worst([-1, 12, -3, 5]) == -3
+  expect heat.worst([9, -3, none, 12, 5]) == 12 and freeze.worst([-1, 12, -3, 5]) == -3
   expect heat.worst([8, -3]) is none and freeze.worst([0, 12]) is none and heat.worst([]) is none
 }
 

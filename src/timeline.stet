@@ -36,7 +36,7 @@ pub fn of(review: Review) -> List<Entry> {
   }
 
   add_gap(edit entries, previous_end, Window { first: period.to, last: period.to })
-  entries.retain(entry => entry.end.last >= period.from and entry.start.first <= period.to)
+  entries.retain(entry => period.touches(entry.start.first, entry.end.last))
   entries
 }
 

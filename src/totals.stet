@@ -15,6 +15,9 @@ pub data Period { from: Stamp, to: Stamp } where from <= to
 
 pub fn Period.length(self) -> Int { @to - @from }
 
+// Whether the time from `start` to `end` meets the period, if only at one of its ends.
+pub fn Period.touches(self, start: Int, end: Int) -> Bool { end >= @from and start <= @to }
+
 // These are in seconds.
 pub data Totals { in_range: Size, out_of_range: Size, unknown: Size }
 
