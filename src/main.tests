@@ -236,6 +236,15 @@ test "bad options get no report" with scenarios {
     ("--low 9", "--low is above --high"),
     ("--tolerance -1", "--tolerance must be 0 to 500"),
     ("--format %s", "--format can't have"),
+    ("--alarms --heat-for 0s", "--heat-for has to be above 0"),
+    ("--alarms --freeze-for 0m", "--freeze-for has to be above 0"),
+    ("--alarms --heat-for 1500ms", "--heat-for needs a whole number"),
+    ("--alarms --freeze-at 2", "--freeze-at (2) has to be below --low"),
+    ("--alarms --low -0.5", "--freeze-at (-0.5) has to be below --low"),
+    ("--heat-for 10h", "--heat-for needs --alarms"),
+    ("--freeze-at -0.5", "--freeze-at needs --alarms"),
+    ("--freeze-for 60m", "--freeze-for needs --alarms"),
+    ("--alarms --readings", "--alarms can't be used with --readings"),
   )
   with_tool(() => {
     outcome = run_command("{usual} {option}")
@@ -256,5 +265,33 @@ test "bad files and contradictions get no report" with scenarios {
     write_file("checks", "time,temperature,logger_clock\n2026-03-02 10:45,,2000-01-01 05:00\n")
     wrong_factory = run_command("{usual} --checks checks --factory 1970-01-01")
     expect wrong_factory.exit_code == 2 and wrong_factory.stderr.contains("log line 5 was rejected")
+  })
+}
+
+// Returns what --alarms adds. The rest of the report, and the exit code, have to be as without it.
+fn alarm_sections(command: Str, alarm_options: Str = "") -> Text {
+  plain = run_command(command)
+  outcome = run_command("{command} --alarms {alarm_options}")
+  sections = outcome.stdout.split_text("\n\n").map(section => "{section.trim_end()}\n")
+  at = sections.find_where(section => section.starts_with("Time outside")) else panic("no report")
+  rest = (sections[..at + 1] + sections[at + 3..]).join("\n")
+  expect CommandResult { ..outcome, stdout: rest } == plain
+  expect sections.join("\n") == outcome.stdout
+  sections[at + 1..at + 3].join("\n")
+}
+
+test "a freezer's alarms, with seconds that aren't rounded" with scenarios {
+  expected = """
+    Heat alarm (above -15 C for 1 min 30 s): CERTAIN
+    Earliest start    Latest end                     Lasts  Verdict  Seen
+    2026-03-02 08:00  2026-03-02 14:00  1 min 30 s or more  CERTAIN  -14.9999 C
+
+    Freeze alarm (-30 C or below for 420 min): ruled out
+
+    """
+  with_tool(() => {
+    write_file("log", "time,temperature\n2026-03-02 08:00,-14.9999\n2026-03-02 08:01:30,-20\n")
+    limits = "--heat-for 90s --freeze-at -30 --freeze-for 7h"
+    expect alarm_sections("{usual} --low -25 --high -15", limits) == expected
   })
 }

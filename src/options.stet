@@ -1,6 +1,7 @@
 // The command line.
 import cli
 import time
+import ./alarms { Alarm }
 import ./checks { Margins }
 import ./pieces { Logger }
 import ./stamps { Calendar, Stamp }
@@ -27,7 +28,17 @@ pub data Options {
   slack: Duration = 10m,  // how far off a check's or an outage's time may be
   tolerance: Tolerance = 2,  // how many degrees a check may differ from the logger
   readings: Bool,  // print each reading's real time as CSV, in place of the report
-} where low <= high, "--low is above --high", interval > 0s, "--every has to be above 0"
+  alarms: Bool,  // say whether the heat and freeze alarms were reached
+  heat_for: Duration?,  // how long above --high reaches the heat alarm, if not 10h
+  freeze_at: Celsius?,  // the freeze alarm's limit, if not -0.5
+  freeze_for: Duration?,  // how long at or below that limit reaches the freeze alarm, if not 60m
+}
+  where low <= high, "--low is above --high",
+    interval > 0s, "--every has to be above 0",
+    not (alarms and readings), "--alarms can't be used with --readings",
+    alarms or heat_for is none, "--heat-for needs --alarms",
+    alarms or freeze_at is none, "--freeze-at needs --alarms",
+    alarms or freeze_for is none, "--freeze-for needs --alarms"
 
 pub Options is cli.Cli {
   log as "LOG",
@@ -41,11 +52,21 @@ pub Options is cli.Cli {
   format as "--format FORMAT",
   low as "--low DEGREES",
   high as "--high DEGREES",
-  tolerance as "--tolerance DEGREES"
+  tolerance as "--tolerance DEGREES",
+  heat_for as "--heat-for LENGTH",
+  freeze_at as "--freeze-at DEGREES",
+  freeze_for as "--freeze-for LENGTH"
 }
 
 // The options, once they've been checked.
-pub data Setup { logger: Logger, format: Text?, period: Period, range: SafeRange, margins: Margins }
+pub data Setup {
+  logger: Logger,
+  format: Text?,
+  period: Period,
+  range: SafeRange,
+  margins: Margins,
+  alarms: List<Alarm> = [],  // those to report on
+}
 
 pub data BadOption { message: Text }
 
@@ -85,7 +106,26 @@ pub fn Options.setup(self) -> Setup {
     period: Period { from, to },
     range: SafeRange { low: @low, high: @high },
     margins: Margins { slack: whole_seconds("--slack", @slack), tolerance: @tolerance },
+    alarms: if @alarms { [@heat_alarm(), @freeze_alarm()] } else { [] },
   }
+}
+
+fn Options.heat_alarm(self) -> Alarm {
+  Alarm { kind: :heat, limit: @high, length: alarm_length("--heat-for", @heat_for else 10h) }
+}
+
+fn Options.freeze_alarm(self) -> Alarm {
+  limit: Celsius = @freeze_at else -0.5
+  if limit >= @low {
+    fail BadOption { message: "--freeze-at ({temperature.show(limit)}) has to be below --low" }
+  }
+
+  Alarm { kind: :freeze, limit, length: alarm_length("--freeze-for", @freeze_for else 60m) }
+}
+
+fn alarm_length(option: Str, duration: Duration) -> Size {
+  if duration <= 0s { fail BadOption { message: "{option} has to be above 0" } }
+  whole_seconds(option, duration)
 }
 
 fn parse_time(option: Str, text: Str) -> Stamp {

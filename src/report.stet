@@ -1,10 +1,13 @@
 // Writes a review for people to read.
 import unicode
+import ./alarms { Alarm }
 import ./placement { Source }
 import ./review { Review }
+import ./spells
 import ./stamps { show, show_minutes }
 import ./temperature { Celsius }
 import ./timeline { Basis }
+import ./totals { Period }
 import ./windows { Window, Windows }
 
 pub fn text(review: Review) -> Text {
@@ -16,6 +19,7 @@ pub fn text(review: Review) -> Text {
     piece_table(review),
     timeline_table(review),
     summary(review),
+    review.setup.alarms.map(alarm => alarm_section(review, alarm)).join("\n"),
     rejected_lines(review),
     notes(review),
   ]
@@ -59,17 +63,21 @@ fn timeline_table(review: Review) -> Text {
   period = review.setup.period
   var rows: List<List<Text>> = [["Earliest start", "Latest start", "Lasts", "State", "Basis"]]
   for entry in timeline.of(review) {
-    is_inside = period.from <= entry.start.first and entry.end.last <= period.to
     rows.push([
       show(entry.start.first),
       show(entry.start.last),
       show_window(entry.length, seconds => show_minutes(seconds)),
       entry.state.label,
-      show_basis(entry.basis) + if is_inside { "" } else { " (may reach outside the period)" },
+      show_basis(entry.basis) + outside_mark(period, entry.start.first, entry.end.last),
     ])
   }
 
   unicode.format_table(rows, [:left, :left, :right])
+}
+
+fn outside_mark(period: Period, earliest_start: Int, latest_end: Int) -> Str {
+  is_inside = period.from <= earliest_start and latest_end <= period.to
+  if is_inside { "" } else { " (may reach outside the period)" }
 }
 
 // A long list of windows would bury the rest of the report.
@@ -151,6 +159,39 @@ fn show_figures(figures: Figures) -> Text {
 
   (least, greatest) = (show_minutes(figures.at_least), show_minutes(figures.at_most))
   "{table_text}\nTime outside the range: at least {least}, at most {greatest}\n"
+}
+
+fn alarm_section(review: Review, alarm: Alarm) -> Text {
+  listed = spells.of(review, alarm)
+  title = "{show_alarm(alarm)}: {spells.worst_verdict(listed).label}\n"
+  if listed.is_empty() { return title }
+
+  var rows: List<List<Text>> = [["Earliest start", "Latest end", "Lasts", "Verdict", "Seen"]]
+  for spell in listed {
+    seen = spell.seen.map(celsius => show_degrees(celsius, celsius)) else "nothing"
+    rows.push([
+      show(spell.earliest_start),
+      show(spell.latest_end),
+      show_length(spell),
+      spell.verdict.label,
+      seen + outside_mark(review.setup.period, spell.earliest_start, spell.latest_end),
+    ])
+  }
+
+  title + unicode.format_table(rows, [:left, :left, :right])
+}
+
+fn show_alarm(alarm: Alarm) -> Text {
+  (limit, length) = (temperature.show(alarm.limit), show_minutes(alarm.length))
+  match alarm.kind {
+    :heat => "Heat alarm (above {limit} C for {length})"
+    :freeze => "Freeze alarm ({limit} C or below for {length})"
+  }
+}
+
+fn show_length(spell: spells.Spell) -> Text {
+  greatest = spell.greatest else return "{show_minutes(spell.least)} or more"
+  show_window(Window { first: spell.least, last: greatest }, seconds => show_minutes(seconds))
 }
 
 fn rejected_lines(review: Review) -> Text {
