@@ -295,3 +295,221 @@ test "a freezer's alarms, with seconds that aren't rounded" with scenarios {
     expect alarm_sections("{usual} --low -25 --high -15", limits) == expected
   })
 }
+
+test "the alarms of README.md's example" with scenarios {
+  expected = """
+    Heat alarm (above 8 C for 600 min): ruled out
+    Earliest start    Latest end                    Lasts  Verdict    Seen
+    2026-03-02 07:30  2026-03-02 12:15  60 min to 285 min  ruled out  11.2 C
+    2026-03-02 12:55  2026-03-02 15:30  30 min to 155 min  ruled out  8.6 C
+
+    Freeze alarm (-0.5 C or below for 60 min): UNKNOWN
+    Earliest start    Latest end                   Lasts  Verdict  Seen
+    2026-03-02 07:30  2026-03-02 11:15  0 min to 225 min  UNKNOWN  nothing
+    2026-03-02 12:55  2026-03-02 15:00  0 min to 125 min  UNKNOWN  nothing
+    2026-03-02 14:55  2026-03-02 17:00  0 min to 125 min  UNKNOWN  nothing
+
+    """
+  with_tool(() => {
+    for (name, contents) in example { write_file(name, contents) }
+
+    times = "--every 30m --started '2026-03-02 06:00' --downloaded '2026-03-02 17:00'"
+    expect alarm_sections("log.csv {times} --checks checks.csv --outages outages.csv") == expected
+  })
+}
+
+test "a heat spell is certain, ruled out or possible by its unbroken run" with scenarios {
+  readings = """
+    time,temperature
+    2026-03-02 00:00,5
+    2026-03-02 02:00,8.1
+    2026-03-02 04:00,9
+    2026-03-02 06:00,12.5
+    2026-03-02 08:00,10
+    2026-03-02 10:00,9
+    2026-03-02 12:00,8
+    2026-03-02 14:00,9
+    2026-03-02 16:00,9
+    2026-03-02 18:00,9
+    2026-03-02 20:00,9
+    2026-03-02 22:00,1
+    2026-03-03 00:00,9
+    2026-03-03 02:00,9
+    2026-03-03 06:00,11
+    2026-03-03 08:00,9
+    2026-03-03 10:00,9
+    2026-03-03 12:00,5
+    2026-03-03 14:00,5
+    2026-03-03 16:00,5
+    """
+  expected = """
+    Heat alarm (above 8 C for 600 min): CERTAIN
+    Earliest start    Latest end                     Lasts  Verdict    Seen
+    2026-03-02 02:00  2026-03-02 12:00             600 min  CERTAIN    12.5 C
+    2026-03-02 14:00  2026-03-02 22:00             480 min  ruled out  9 C
+    2026-03-03 00:00  2026-03-03 12:00  360 min to 720 min  POSSIBLE   11 C
+
+    Freeze alarm (-0.5 C or below for 60 min): UNKNOWN
+    Earliest start    Latest end                   Lasts  Verdict  Seen
+    2026-03-03 04:00  2026-03-03 06:00  0 min to 120 min  UNKNOWN  nothing
+
+    """
+  with_tool(() => {
+    write_file("log.csv", readings)
+    times = "--every 2h --started '2026-03-02 00:00' --downloaded '2026-03-03 16:00'"
+    expect alarm_sections("log.csv {times}") == expected
+  })
+}
+
+test "the freeze limit includes -0.5, and heat ends a freeze spell" with scenarios {
+  readings = """
+    time,temperature
+    2026-03-02 06:00,4
+    2026-03-02 06:20,0.5
+    2026-03-02 06:40,-0.4
+    2026-03-02 07:00,-0.5
+    2026-03-02 07:20,-2
+    2026-03-02 07:40,-0.5
+    2026-03-02 08:00,0
+    2026-03-02 08:20,-1
+    2026-03-02 08:40,-1
+    2026-03-02 09:00,12
+    2026-03-02 09:20,-3
+    2026-03-02 09:40,ERR
+    2026-03-02 10:00,-1
+    2026-03-02 10:20,4
+    2026-03-02 10:40,4
+    """
+  expected = """
+    Heat alarm (above 8 C for 600 min): ruled out
+    Earliest start    Latest end         Lasts  Verdict    Seen
+    2026-03-02 09:00  2026-03-02 09:20  20 min  ruled out  12 C
+
+    Freeze alarm (-0.5 C or below for 60 min): CERTAIN
+    Earliest start    Latest end                   Lasts  Verdict    Seen
+    2026-03-02 07:00  2026-03-02 08:00            60 min  CERTAIN    -2 C
+    2026-03-02 08:20  2026-03-02 09:00            40 min  ruled out  -1 C
+    2026-03-02 09:20  2026-03-02 10:20  20 min to 60 min  POSSIBLE   -3 C
+
+    """
+  with_tool(() => {
+    write_file("log.csv", readings)
+    times = "--every 20m --started '2026-03-02 06:00' --downloaded '2026-03-02 10:40'"
+    expect alarm_sections("log.csv {times}") == expected
+  })
+}
+
+test "a spell runs across resets, and a written temperature is seen in it" with scenarios {
+  readings = """
+    time,temperature
+    2026-03-02 06:00,5
+    2026-03-02 07:00,5
+    2026-03-02 08:00,5
+    2000-01-01 00:00,6
+    2000-01-01 00:00,11
+    2000-01-01 01:00,9
+    2000-01-01 02:00,5
+    2000-01-01 03:00,5
+    2000-01-01 04:00,5
+    2000-01-01 05:00,5
+    2026-03-03 00:00,5
+    2026-03-03 01:00,5
+    2026-03-03 10:00,5
+    2026-03-03 11:00,5
+    2026-03-03 12:00,5
+    """
+  expected = """
+    Heat alarm (above 8 C for 360 min): POSSIBLE
+    Earliest start    Latest end                     Lasts  Verdict   Seen
+    2026-03-02 08:00  2026-03-02 21:00  120 min to 780 min  POSSIBLE  14 C
+    2026-03-02 14:50  2026-03-03 00:00    0 min to 550 min  UNKNOWN   nothing
+    2026-03-03 02:00  2026-03-03 10:00    0 min to 480 min  UNKNOWN   nothing
+
+    Freeze alarm (0 C or below for 480 min): UNKNOWN
+    Earliest start    Latest end                   Lasts  Verdict  Seen
+    2026-03-02 08:00  2026-03-02 19:00  0 min to 660 min  UNKNOWN  nothing
+    2026-03-02 14:50  2026-03-03 00:00  0 min to 550 min  UNKNOWN  nothing
+    2026-03-03 02:00  2026-03-03 10:00  0 min to 480 min  UNKNOWN  nothing
+
+    """
+  with_tool(() => {
+    write_file("log.csv", readings)
+    write_file(
+      "checks.csv",
+      "time,temperature,logger_clock\n2026-03-02 10:00,14,\n2026-03-02 13:00,5,\n",
+    )
+    times = "--every 1h --started '2026-03-02 06:00' --downloaded '2026-03-03 12:00'"
+    limits = "--heat-for 6h --freeze-at 0 --freeze-for 8h"
+    expect alarm_sections("log.csv {times} --checks checks.csv", limits) == expected
+  })
+}
+
+test "the start of the period doesn't cut a spell" with scenarios {
+  readings = """
+    time,temperature
+    2026-03-30 20:00,5
+    2026-03-30 22:00,-2
+    2026-03-31 00:00,-2
+    2026-03-31 02:00,5
+    2026-03-31 04:00,5
+    2026-03-31 06:00,5
+    2026-03-31 08:00,5
+    2026-03-31 10:00,5
+    2026-03-31 12:00,5
+    2026-03-31 14:00,5
+    2026-03-31 16:00,5
+    2026-03-31 18:00,9
+    2026-03-31 20:00,10
+    2026-03-31 22:00,11
+    2026-04-01 00:00,12
+    2026-04-01 02:00,10
+    2026-04-01 04:00,9
+    2026-04-01 06:00,5
+    2026-04-01 08:00,5
+    2026-04-01 10:00,5
+    2026-04-01 12:00,5
+    """
+  expected = """
+    Heat alarm (above 8 C for 600 min): CERTAIN
+    Earliest start    Latest end          Lasts  Verdict  Seen
+    2026-03-31 18:00  2026-04-01 06:00  720 min  CERTAIN  12 C (may reach outside the period)
+
+    Freeze alarm (-0.5 C or below for 60 min): ruled out
+
+    """
+  with_tool(() => {
+    write_file("log.csv", readings)
+    times = "--every 2h --started '2026-03-30 20:00' --downloaded '2026-04-01 12:00'"
+    expect alarm_sections("log.csv {times} --from '2026-04-01 00:00'") == expected
+  })
+}
+
+test "a spell at the end of the log may go on beyond it" with scenarios {
+  readings = """
+    time,temperature
+    2026-03-02 06:00,5
+    2026-03-02 06:30,5
+    2026-02-30 07:00,5
+    2026-03-02 07:30,5
+    2026-03-02 08:00,5
+    2026-03-02 08:30,7.5
+    2026-03-02 09:00,7.6
+    2026-03-02 09:30,9
+    2026-03-02 10:00,10.5
+    """
+  expected = """
+    Heat alarm (above 7.5 C for 600 min): POSSIBLE
+    Earliest start    Latest end                 Lasts  Verdict   Seen
+    2026-03-02 09:00  2026-03-02 10:10  60 min or more  POSSIBLE  10.5 C
+
+    Freeze alarm (-0.5 C or below for 60 min): UNKNOWN
+    Earliest start    Latest end                  Lasts  Verdict  Seen
+    2026-03-02 06:30  2026-03-02 07:30  0 min to 60 min  UNKNOWN  nothing
+
+    """
+  with_tool(() => {
+    write_file("log.csv", readings)
+    times = "--every 30m --started '2026-03-02 06:00' --downloaded '2026-03-02 10:10'"
+    expect alarm_sections("log.csv {times} --high 7.5") == expected
+  })
+}
