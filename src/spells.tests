@@ -1,6 +1,6 @@
 // Times here are in minutes since the log started, and readings are due every 10.
 import ./checks { Margins }
-import ./clinic { real }
+import ./clinic { Clinic, Event, real }
 import ./log_file
 import ./options { Setup }
 import ./pieces { Logger }
@@ -107,4 +107,183 @@ test "a spell that touches the period is measured whole" {
   expect heat_spells(review_of(log, 50, period: each((0, 10), (20, 25), (40, 50))))
     == "10-40 30..30 certain 9"
   expect heat_spells(review_of(log, 50, period: each((0, 9), (41, 50)))) == ""
+}
+
+// A reading for the slow model, which goes by the ticket's words and uses no stretches.
+data Taken { piece: Int, earliest: Int, latest: Int, stands_for: Int, celsius: Celsius }
+
+fn every_reading(found: Review) -> List<Taken> {
+  var all = List<Taken>()
+  for at, piece in found.log.pieces {
+    starts = found.placement.bounds[at].starts
+    for index, reading in piece.readings {
+      celsius = reading.celsius else continue
+      offset = reading.stamp - piece.readings[0].stamp
+      stands_for = if piece.readings.get(index + 1) is some(next) and next.lost_before == 0 {
+        min(next.stamp - reading.stamp, found.setup.logger.interval)
+      } else {
+        0
+      }
+
+      (earliest, latest) = (starts.earliest() + offset, starts.latest() + offset)
+      all.push(Taken { piece: at, earliest, latest, stands_for, celsius })
+    }
+  }
+
+  all
+}
+
+fn model_is_past(alarm: Alarm, celsius: Celsius) -> Bool {
+  (celsius > alarm.limit) == (alarm.kind == :heat)
+}
+
+fn longest_run(past: [Taken]) -> Int {
+  var longest = 0, run = 0
+  for at, taken in past {
+    continues = past.get(at - 1) is some(before)
+      and before.piece == taken.piece
+      and before.earliest + before.stands_for == taken.earliest
+    run = taken.stands_for + if continues { run } else { 0 }
+    longest = max(longest, run)
+  }
+
+  longest
+}
+
+// The spell with the `past` readings, between two clear ones or the outer ends, if it's listed.
+fn model_spell(
+  found: Review,
+  alarm: Alarm,
+  before: Taken?,
+  past: [Taken],
+  after: Taken?,
+) -> Spell? {
+  (logger, period) = (found.setup.logger, found.setup.period)
+  start =
+    before.map(clear => clear.earliest + clear.stands_for) else min(logger.started, period.from)
+  end = after?.latest else max(logger.downloaded, period.to)
+  longest = if before is some(a) and after is some(b) and a.piece == b.piece {
+    b.latest - (a.latest + a.stands_for)
+  } else {
+    end - start
+  }
+
+  if longest == 0 and past.is_empty() or end < period.from or start > period.to { return none }
+
+  written = found.evidence.checks
+    .filter(check => start <= check.time <= end)
+    .filter_map(check => check.celsius)
+    .filter(celsius => model_is_past(alarm, celsius))
+  degrees = (past.map(taken => taken.celsius) + written).sorted()
+  seen: Celsius? = if alarm.kind == :heat { degrees.last() } else { degrees.first() }
+  is_open = (before is none or after is none) and seen is not none
+  least = longest_run(past)
+  verdict: Verdict = if least >= alarm.length {
+    :certain
+  } else if seen is not none {
+    if is_open or longest >= alarm.length { :possible } else { :ruled_out }
+  } else if longest >= alarm.length {
+    :unknown
+  } else {
+    return none
+  }
+
+  greatest: Int? = if is_open { none } else { longest }
+  Spell { earliest_start: start, latest_end: end, least, greatest, seen, verdict }
+}
+
+fn model_spells(found: Review, alarm: Alarm) -> List<Spell> {
+  var all = List<Spell?>(), before: Taken? = none, past = List<Taken>()
+  for taken in every_reading(found) {
+    if model_is_past(alarm, taken.celsius) {
+      past.push(taken)
+    } else if taken.stands_for > 0 {
+      all.push(model_spell(found, alarm, before, past, taken))
+      (before, past) = (taken, [])
+    }
+  }
+
+  (all + [model_spell(found, alarm, before, past, none)]).filter_map(spell => spell)
+}
+
+// The minutes from and to of each unbroken time that the fridge really spent past the limit.
+fn true_spells(truth: Clinic, alarm: Alarm) -> List<(Int, Int)> {
+  var all = List<(Int, Int)>(), from = 0
+  for minute in 0..=truth.fridge.size {
+    if truth.fridge.get(minute) is some(degrees) and model_is_past(alarm, whole_degrees(degrees)) {
+      continue
+    }
+
+    if from < minute { all.push((from, minute)) }
+    from = minute + 1
+  }
+
+  all
+}
+
+fn whole_degrees(degrees: Int) -> Celsius {
+  temperature.parse("{degrees}") else panic("the clinic's fridge stays within the bounds")
+}
+
+fn compare_spells(truth: Clinic, alarm: Alarm, from: Int, to: Int) {
+  found = truth.review(from, to)
+  listed = of(found, alarm)
+  expect listed == model_spells(found, alarm)
+
+  reached = true_spells(truth, alarm).filter(((start, end)) => 60 * (end - start) >= alarm.length)
+  for (start, end) in reached {
+    if end < from or start > to { continue }
+
+    expect worst_verdict(listed) != :ruled_out
+    expect listed.any(
+      spell => spell.verdict != :ruled_out
+        and spell.earliest_start <= real(start)
+        and real(end) <= spell.latest_end
+    )
+  }
+
+  for spell in listed {
+    expect Int(worst_verdict(listed)) <= Int(spell.verdict)
+    expect spell.verdict != :certain
+      or reached.any(
+        ((start, end)) => spell.earliest_start <= real(start) and real(end) <= spell.latest_end
+      )
+  }
+}
+
+// The second period reaches `overhang` intervals beyond the ends of the log.
+test "the spells agree with the slow model, and with what really happened" (
+  history: List<clinic.Spell>,
+  kind: alarms.Kind,
+  limit: clinic.Degrees,
+  minutes: clinic.Minutes,
+  ends: (u8, u8),
+  overhang: (clinic.Delay, clinic.Delay),
+) {
+  truth = clinic.after(history) else return
+  alarm = Alarm { kind, limit: whole_degrees(limit), length: 60 * minutes }
+  (from, to) = truth.period(ends.0, ends.1)
+  compare_spells(truth, alarm, from, to)
+  compare_spells(truth, alarm, -10 * overhang.0, truth.fridge.size + 10 * overhang.1)
+}
+
+// Generated histories seldom break a spell in several ways at once.
+test "the spells are right however warm and cold times meet cuts and lost readings" {
+  steps: [(clinic.Minutes, clinic.Degrees, Event); 6] = [
+    (21, 5, :cut(20, true)),
+    (1, 5, :cut(5, false)),
+    (21, 11, :cut(20, false)),
+    (20, 12, :tear_next_line),
+    (20, 5, :miss(2)),
+    (14, 9, :check_thermometer),
+  ]
+  alarm = Alarm { kind: each(alarms.Kind.all), limit: 8, length: 30 * 60 }
+  for choice in 0..steps.size.pow(4) {
+    history = List
+      .filled_by(4, n => steps[choice / steps.size.pow(n) % steps.size])
+      .map(((length, degrees, event)) => clinic.Spell { length, degrees, event, error: 0 })
+    truth = clinic.after(history) else continue
+    compare_spells(truth, alarm, 0, truth.fridge.size)
+    compare_spells(truth, alarm, 30, 50)
+  }
 }
