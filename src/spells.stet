@@ -7,7 +7,7 @@ import ./order { Bound }
 import ./pieces { Piece }
 import ./review { Review }
 import ./stretches { Stretch }
-import ./temperature { Celsius }
+import ./temperature { Celsius, State }
 import ./windows { Window }
 
 // All that lies between one stretch of clear time and the next. Its lengths are in seconds.
@@ -141,32 +141,18 @@ fn spans(review: Review, alarm: Alarm) -> List<Span> {
     start = review.placement.bounds[at].starts.hull()
     divided = stretches.of(piece, logger.interval, alarm.clear_range())
     for stretch in divided {
+      // Time that's never clear is in a span that was found, or comes after the open one's start.
       invariant open.end == last and misses_nothing(found, open.start, review, alarm)
       invariant has_run(review, alarm, alarm.length) or are_shorter(found, open, alarm.length)
 
+      proof stretch_is_read(piece, logger.interval, alarm, divided, stretch)
       if stretch.state == :out_of_range {
-        prove every stamp in stretch.from..stretch.to {
-          stretches.labels(divided, stamp, :out_of_range)
-        }
-
-        prove every stamp in stretch.from..stretch.to {
-          stands_for(piece, logger.interval, alarm, stamp, true)
-        }
-
         proof run_is_found(review, alarm, at, stretch)
         open.add_run(stretch, piece, alarm)
       } else if stretch.state == :in_range and stretch.from < stretch.to {
         end = Edge { time: start.plus(piece.offset(stretch.from)), piece: at }
         next = Edge { time: start.plus(piece.offset(stretch.to)), piece: at }
         closed = Span { ..open, end }
-        prove every stamp in stretch.from..stretch.to {
-          stretches.labels(divided, stamp, :in_range)
-        }
-
-        prove every stamp in stretch.from..stretch.to {
-          stands_for(piece, logger.interval, alarm, stamp, false)
-        }
-
         proof cut_misses_nothing(found, closed, next, review, alarm, at, stretch)
         found.push(closed)
         open = Span { start: next, end: last }

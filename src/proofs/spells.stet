@@ -41,6 +41,29 @@ spec fn Edge.is_at(self, review: Review, at: Int, stamp: Int) -> Bool {
     and @time.last == review.placement.bounds[at].starts.highest() + offset
 }
 
+// In the alarm's clear range, a stretch that's in range is clear, and one that's out of it is past.
+proof fn stretch_is_read(
+  piece: Piece,
+  interval: Int,
+  alarm: Alarm,
+  divided: [Stretch],
+  stretch: Stretch,
+) {
+  require divided.has(stretch)
+  require every time: Int, state: State {
+    state == :unknown
+      or stretches.labels(divided, time, state)
+        == stretches.vouches(piece.readings, interval, alarm.clear_range(), time, state)
+  }
+
+  claim stretch.state == :unknown or every stamp in stretch.from..stretch.to {
+    stands_for(piece, interval, alarm, stamp, stretch.state == :out_of_range)
+  }
+
+  prove every stamp in stretch.from..stretch.to { stretches.labels(divided, stamp, stretch.state) }
+}
+
+// What's never clear can't overlap a `clear` stretch, so it lies wholly before it or after it.
 proof fn cut_misses_nothing(
   found: [Span],
   closed: Span,
@@ -64,23 +87,6 @@ proof fn cut_misses_nothing(
         or next.is_passed(review.placement.bounds, starts, from)
     }
   } by {
-    piece = review.log.pieces[at]
-    shift = starts[at] - piece.first().stamp
-
-    // If it overlapped the clear stretch, they would share the later of their starts.
-    shared_time = max(from, clear.from + shift)
-    prove if shared_time < to {
-      not stands_for(
-        piece,
-        review.setup.logger.interval,
-        alarm,
-        piece.first().stamp + (shared_time - starts[at]),
-        false,
-      )
-    }
-
-    prove to <= clear.from + shift or clear.to + shift <= from
-    prove review.placement.bounds[at].starts.holds(starts[at])
     prove some_span_holds(found, from, to)
       or closed.holds(from, to)
       or next.is_passed(review.placement.bounds, starts, from)
