@@ -40,3 +40,20 @@ rows = subprocess.check_output(command + ["--readings"], text=True).splitlines()
 assert len(rows) == DAYS * (POWERED + 1)
 for index, row in enumerate(rows):
     assert row.split(",")[3:5] == [real(*divmod(index, POWERED + 1))] * 2, row
+
+# Each day's cut runs into the next day's warm start, which makes one spell of heat.
+cut = 1440 - POWERED
+alarms = subprocess.check_output(command + ["--alarms", "--heat-for", f"{cut + WARM}m"], text=True)
+assert alarms.startswith(report + "\n")
+heat, freeze = ([" ".join(line.split()) for line in section.splitlines()]
+                for section in alarms[len(report) + 1:].split("\n\n"))
+assert heat[0] == f"Heat alarm (above 8 C for {cut + WARM} min): POSSIBLE", heat[0]
+assert heat[2:] == [f"{real(0, 0)} {real(0, WARM)} {WARM} min or more POSSIBLE 11 C"] + [
+    f"{real(day - 1, POWERED)} {real(day, WARM)} {WARM} min to {cut + WARM} min POSSIBLE 11 C"
+    for day in range(1, DAYS)
+]
+assert freeze[0] == "Freeze alarm (-0.5 C or below for 60 min): UNKNOWN", freeze[0]
+assert freeze[2:] == [
+    f"{real(day, POWERED)} {real(day + 1, 0)} 0 min to {cut} min UNKNOWN nothing"
+    for day in range(DAYS)
+]
