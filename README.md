@@ -53,12 +53,41 @@ A time in the checks or the outages may be off by `--slack` (10 minutes).
 
 The exit code is 0 for a report, even of a warm fridge, and 1 for a report with rejected lines. It's 2 if there's no report, because of a bad option or file, or evidence that contradicts itself.
 
+## Heat and freeze alarms
+Vaccine is judged by one unbroken spell: above `--high` for `--heat-for` (10h), or at or below `--freeze-at` (-0.5 °C) for `--freeze-for` (60m). `--alarms` adds a section on each. For the example above, they are:
+
+```
+Heat alarm (above 8 C for 600 min): ruled out
+Earliest start    Latest end                    Lasts  Verdict    Seen
+2026-03-02 07:30  2026-03-02 12:15  60 min to 285 min  ruled out  11.2 C
+2026-03-02 12:55  2026-03-02 15:30  30 min to 155 min  ruled out  8.6 C
+
+Freeze alarm (-0.5 C or below for 60 min): UNKNOWN
+Earliest start    Latest end                   Lasts  Verdict  Seen
+2026-03-02 07:30  2026-03-02 11:15  0 min to 225 min  UNKNOWN  nothing
+2026-03-02 12:55  2026-03-02 15:00  0 min to 125 min  UNKNOWN  nothing
+2026-03-02 14:55  2026-03-02 17:00  0 min to 125 min  UNKNOWN  nothing
+```
+
+Time is *clear* if a reading that isn't past the alarm's limit stands for it. A *spell* is all that lies between one stretch of clear time and the next, across gaps and resets. Its least length is its longest unbroken run of readings past the limit, and its greatest is the most time that it can have held. "Seen" is its worst temperature past the limit, from the log or the checks.
+
+| Verdict | The spell |
+|-|-|
+| `CERTAIN` | has a least length that's at least the alarm's. |
+| `POSSIBLE` | may have been as long as the alarm, and something was seen. |
+| `UNKNOWN` | may have been as long as the alarm, and nothing was seen. |
+| `ruled out` | was too short. If nothing was seen, it isn't listed. |
+
+Each spell that may touch the period is measured whole, and the heading gives the worst verdict. The *outer ends* are `--started` and `--downloaded`, or `--from` and `--to` where those are wider. A spell that reaches one with something seen may go on beyond the log, so it lasts "60 min or more" and is never ruled out. With nothing seen, it's only measured up to that end.
+
+`--freeze-at` has to be below `--low`, so a freezer needs its own. `--alarms` can't be used with `--readings`, and doesn't change the exit code.
+
 ## What it can't see
 A logger may miss any number of readings, and checks of its clock allow for that. But a reset has to leave a trace, and these may not:
 - A reset after which the stamps don't step back. It's still seen if it left a rejected line, or two stamps less than half an interval apart, so long as the logger missed at most one reading without leaving a line. Otherwise two pieces are taken for one.
 - A clock that gave the log no whole reading, if it ran in it for more than an interval, plus one for each rejected line. A check of that clock may then be taken for another piece's.
 
-The bounds can be wrong in those cases. Nor does it allow for:
+The bounds and the alarms' verdicts can be wrong in those cases. Nor does it allow for:
 - Clock drift.
 - Readings that are in the log twice. They can pass for a new piece, and be counted twice.
 - A warm or cold spell that falls wholly between two readings. A check that saw it can misplace a piece, or refuse the run.
@@ -74,13 +103,16 @@ The proofs start from the pieces, the checks and the outages as they were read, 
 - **The totals add up** exactly to the period, with unknown as the remainder, and none is negative.
 - A moment of a piece is marked in range exactly when a reading in range stands for it, and likewise out of range. All the rest of the piece is marked unknown. Turning those stretches into the timeline's rows is only tested.
 - **Readings keep their order and spacing.** Splitting keeps each reading that it accepts, unchanged and in order, and a piece's stamps always rise. `--readings` has one line for each, in that order. Within a piece, their earliest times are as far apart as their stamps, and so are their latest.
+- **An alarm that may have been reached is never ruled out.** In any placement within the bounds, take a time between the outer ends that's as long as the alarm, touches the period and has no clear time in it. Then it lies within a listed spell that isn't ruled out, and the heading isn't `ruled out` either.
+- **An alarm is `CERTAIN` only if** readings past its limit stand for its whole length, unbroken, in one piece. That this run lies in the spell that's marked, and that such a run always gets `CERTAIN`, are only tested.
 
 ## What's only tested
 - The C code, against Stet's own calendar and a list of impossible stamps.
 - Reading the options and the files, which lines are rejected, and where the log is split.
 - How narrow the bounds are: by order, against a list of every placement of small logs, and by outages and checks, on examples and small generated pieces. Two checks of the clock have to give the same result in either order.
 - The timeline's rows, and writing numbers and times as text, under the right labels.
+- The rest of the alarms: each spell's exact ends and lengths, what was seen, `POSSIBLE` against `UNKNOWN`, and what's left off the list. These are compared with a slow model on generated histories, and the verdicts with what really happened. That `--alarms` leaves the rest of the report alone is tested on examples.
 - The review as a whole, on generated histories of cuts, slow starts, checks, torn lines and missed readings, leaving out only those with a reset that can't be seen. The printed output is read back. Each reading's true time, and the true time out of range, have to be within the bounds. The timeline has to cover the period in order, within its printed starts and lengths, with the right state for every minute.
-- Speed. test/year.py runs a year of readings, one a minute, whose report takes about half a second.
+- Speed. test/year.py runs a year of readings, one a minute, whose report takes about half a second, with or without `--alarms`.
 
 Overflow and indexes are checked at run time wherever the compiler can't rule out a fault, so the proofs are about runs that don't panic.

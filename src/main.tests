@@ -315,6 +315,7 @@ test "the alarms of README.md's example" with scenarios {
 
     times = "--every 30m --started '2026-03-02 06:00' --downloaded '2026-03-02 17:00'"
     expect alarm_sections("log.csv {times} --checks checks.csv --outages outages.csv") == expected
+    expect readme.contains("```\n{expected}```")
   })
 }
 
