@@ -113,6 +113,6 @@ The proofs start from the pieces, the checks and the outages as they were read, 
 - The timeline's rows, and writing numbers and times as text, under the right labels.
 - The rest of the alarms: each spell's exact ends and lengths, what was seen, `POSSIBLE` against `UNKNOWN`, and what's left off the list. These are compared with a slow model on generated histories, and the verdicts with what really happened. That `--alarms` leaves the rest of the report alone is tested on examples.
 - The review as a whole, on generated histories of cuts, slow starts, checks, torn lines and missed readings, leaving out only those with a reset that can't be seen. The printed output is read back. Each reading's true time, and the true time out of range, have to be within the bounds. The timeline has to cover the period in order, within its printed starts and lengths, with the right state for every minute.
-- Speed. test/year.py runs a year of readings, one a minute, whose report takes about half a second, with or without `--alarms`.
+- Speed. test/year.py runs a year of readings, one a minute, whose report takes a second or less, with or without `--alarms`.
 
 Overflow and indexes are checked at run time wherever the compiler can't rule out a fault, so the proofs are about runs that don't panic.
