@@ -1,18 +1,19 @@
 # Notes
 
 ## Open questions
-None.
+- **Which way should `--hours` round?** The ticket says "to one decimal place", and its cases all come out exactly. The nearest tenth would break rules 1, 3 and 6: 10 min out of range would be "at least 0.2 h", and 2 min unknown "at most 0.0 h". So those figures go to the safe side, as "Hours" below says, and may differ from what staff get by hand. Does the monthly form accept that?
 
 ## Rules that must always hold
 1. Time without a reading is never counted as safely cold.
 2. Readings keep their order and their spacing within each piece.
-3. Minutes in range, out of range and unknown add up exactly to the period reviewed.
+3. Minutes in range, out of range and unknown add up exactly to the period reviewed. So do the hours that are printed for them.
 4. An impossible stamp, such as 30 February, is rejected, and never moved to a day that exists.
 5. A time for a piece is never ruled out while the order, the checks and the outages allow it.
 6. The true time out of range is never below the least that's printed, nor above the greatest.
 7. However the pieces really lay, an alarm that may have been reached between the outer ends, by a spell that touches the period, is never ruled out.
 8. An alarm is `CERTAIN` only if readings past its limit stand for its whole length, unbroken.
 9. `--alarms` adds its two sections, and changes neither the rest of the report nor the exit code.
+10. `--hours` changes only the lengths and the tables' padding. Rules 1, 3 and 6 hold of the rounded figures too.
 
 ## Other rules
 - A logger may miss any number of readings without leaving a line, except just after a reset. If the log could hide a whole run of the clock, hardly any check of the clock could be used. So rules 5 to 8 can't cover the resets that README.md lists under "What it can't see".
@@ -48,3 +49,10 @@ None.
 - Seen is the worst temperature past the limit among all of a spell's readings, and the checks timed from its earliest start to its latest end, inclusive and without slack. A check adds no minutes and ends no spell.
 - A spell is `CERTAIN` if its least is at least the alarm's length. Otherwise it's `ruled out` if its greatest is less than that, and else `POSSIBLE` if something was seen, or `UNKNOWN` if nothing was.
 - Each spell that may touch the period, if only at one end, is listed whole, unless it's ruled out with nothing seen. The heading gives the worst verdict listed, or `ruled out` with no table.
+
+### Hours
+- A length that's known exactly goes to the nearest tenth of an hour, and a half goes up. That's a piece's, an alarm's, and a row's or a spell's that has one figure. But a row in range is rounded down (rule 1).
+- A least length is rounded down and a greatest up, so that they're still bounds. That's "at least", "at most", "or more" and both ends of "… to …". Two ends that differ never print as one.
+- "In range" and "Out of range" are least lengths too. "Unknown" is "at most" less "at least", and "Period" is the sum of the three. So "Unknown" may be up to 0.2 h over, even from nothing, and a period that isn't a whole number of tenths may get the tenth on either side.
+- Verdicts come from the exact lengths, so a spell that's ruled out may print as long as its alarm, and a certain one a tenth shorter.
+- `--hours` with `--readings` is refused with exit 2, naming both.
