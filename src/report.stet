@@ -1,10 +1,11 @@
 // Writes a review for people to read.
 import unicode
 import ./alarms { Alarm }
+import ./lengths { Unit }
 import ./placement { Source }
 import ./review { Review }
 import ./spells
-import ./stamps { show, show_minutes }
+import ./stamps { show }
 import ./temperature { Celsius }
 import ./timeline { Basis }
 import ./totals { Period }
@@ -48,7 +49,7 @@ fn piece_table(review: Review) -> Text {
     for index, began in show_starts(review.placement.bounds[at].starts) {
       rows.push(
         if index == 0 {
-          ["{at + 1}", lines, piece.clock.name, show_minutes(piece.length()), began]
+          ["{at + 1}", lines, piece.clock.name, Unit.minutes.show(piece.length()), began]
         } else {
           ["", "", "", "or", began]
         }
@@ -66,7 +67,7 @@ fn timeline_table(review: Review) -> Text {
     rows.push([
       show(entry.start.first),
       show(entry.start.last),
-      show_window(entry.length, seconds => show_minutes(seconds)),
+      Unit.minutes.show_bounds(entry.length.first, entry.length.last),
       entry.state.label,
       show_basis(entry.basis) + outside_mark(period, entry.start.first, entry.end.last),
     ])
@@ -82,11 +83,9 @@ fn outside_mark(period: Period, earliest_start: Int, latest_end: Int) -> Str {
 
 // A long list of windows would bury the rest of the report.
 fn show_starts(starts: Windows) -> List<Text> {
-  if starts.all.size <= 5 {
-    return starts.all.map(window => show_window(window, time => show(time)))
-  }
+  if starts.all.size <= 5 { return starts.all.map(window => show_window(window)) }
 
-  ["{show_window(starts.hull(), time => show(time))}, in {starts.all.size} separate windows"]
+  ["{show_window(starts.hull())}, in {starts.all.size} separate windows"]
 }
 
 test "many windows are summed up in one line" {
@@ -95,9 +94,9 @@ test "many windows are summed up in one line" {
   expect show_starts(starts) == ["1970-01-01 00:00 to 1970-01-01 05:01, in 6 separate windows"]
 }
 
-fn show_window(window: Window, show_end: fn(Int) -> Text) -> Text {
-  first = show_end(window.first)
-  if window.first == window.last { first } else { "{first} to {show_end(window.last)}" }
+fn show_window(window: Window) -> Text {
+  first = show(window.first)
+  if window.first == window.last { first } else { "{first} to {show(window.last)}" }
 }
 
 fn show_degrees(low: Celsius, high: Celsius) -> Text {
@@ -149,15 +148,15 @@ fn summary(review: Review) -> Text {
 fn show_figures(figures: Figures) -> Text {
   table_text = unicode.format_table(
     [
-      ["In range", show_minutes(figures.in_range)],
-      ["Out of range", show_minutes(figures.out_of_range)],
-      ["Unknown", show_minutes(figures.unknown)],
-      ["Period", show_minutes(figures.period)],
+      ["In range", Unit.minutes.show(figures.in_range)],
+      ["Out of range", Unit.minutes.show(figures.out_of_range)],
+      ["Unknown", Unit.minutes.show(figures.unknown)],
+      ["Period", Unit.minutes.show(figures.period)],
     ],
     [:left, :right],
   )
 
-  (least, greatest) = (show_minutes(figures.at_least), show_minutes(figures.at_most))
+  (least, greatest) = (Unit.minutes.show(figures.at_least), Unit.minutes.show(figures.at_most))
   "{table_text}\nTime outside the range: at least {least}, at most {greatest}\n"
 }
 
@@ -172,7 +171,7 @@ fn alarm_section(review: Review, alarm: Alarm) -> Text {
     rows.push([
       show(spell.earliest_start),
       show(spell.latest_end),
-      show_length(spell),
+      Unit.minutes.show_bounds(spell.least, spell.greatest),
       spell.verdict.label,
       seen + outside_mark(review.setup.period, spell.earliest_start, spell.latest_end),
     ])
@@ -182,16 +181,11 @@ fn alarm_section(review: Review, alarm: Alarm) -> Text {
 }
 
 fn show_alarm(alarm: Alarm) -> Text {
-  (limit, length) = (temperature.show(alarm.limit), show_minutes(alarm.length))
+  (limit, length) = (temperature.show(alarm.limit), Unit.minutes.show(alarm.length))
   match alarm.kind {
     :heat => "Heat alarm (above {limit} C for {length})"
     :freeze => "Freeze alarm ({limit} C or below for {length})"
   }
-}
-
-fn show_length(spell: spells.Spell) -> Text {
-  greatest = spell.greatest else return "{show_minutes(spell.least)} or more"
-  show_window(Window { first: spell.least, last: greatest }, seconds => show_minutes(seconds))
 }
 
 fn rejected_lines(review: Review) -> Text {

@@ -30,8 +30,3 @@ pub fn show(stamp: Stamp) -> Text {
   seconds = if clock.second == 0 { "" } else { ":{clock.second.zero_pad(2)}" }
   "{time.date(moment)} {clock.hour.zero_pad(2)}:{clock.minute.zero_pad(2)}{seconds}"
 }
-
-// Seconds are never rounded away, so that the times in a report add up exactly.
-pub fn show_minutes(seconds: Size) -> Text {
-  if seconds % 60 == 0 { "{seconds / 60} min" } else { "{seconds / 60} min {seconds % 60} s" }
-}
