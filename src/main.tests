@@ -1,5 +1,6 @@
 // These tests run the real main on a simulated machine.
 import server/scenarios { CommandResult, run_command, write_file }
+import ./stamps
 
 const log = """
   time,temperature
@@ -245,6 +246,7 @@ test "bad options get no report" with scenarios {
     ("--freeze-at -0.5", "--freeze-at needs --alarms"),
     ("--freeze-for 60m", "--freeze-for needs --alarms"),
     ("--alarms --readings", "--alarms can't be used with --readings"),
+    ("--hours --readings", "--hours can't be used with --readings"),
   )
   with_tool(() => {
     outcome = run_command("{usual} {option}")
@@ -512,5 +514,86 @@ test "a spell at the end of the log may go on beyond it" with scenarios {
     write_file("log.csv", readings)
     times = "--every 30m --started '2026-03-02 06:00' --downloaded '2026-03-02 10:10'"
     expect alarm_sections("log.csv {times} --high 7.5") == expected
+  })
+}
+
+// Returns the four totals and the time outside the range, for readings taken every minute.
+fn totals_in_hours(cold: Int, warm: Int, unknown: Int) -> List<Text> {
+  start = stamps.parse_standard("2026-03-02 08:00") else panic("that time exists")
+  var readings = "time,temperature\n"
+  for minute in 0..=cold + warm {
+    readings.add("{stamps.show(start + 60 * minute)},{if minute < cold { 5 } else { 9 }}\n")
+  }
+
+  write_file("log", readings)
+  end = stamps.show(start + 60 * (cold + warm + unknown))
+  printed = run_command("{usual} --every 1m --downloaded '{end}' --hours").stdout
+  printed.lines().last_items(6).flat_map(line => {
+    line.words().filter(word => word.contains(".")).map(word => copy word)
+  })
+}
+
+test "totals in hours add up, and claim no more than was read" with scenarios {
+  // In range, out of range, unknown, period, at least and at most.
+  ((cold, warm, unknown), expected) = each(
+    ((58, 0, 2), "0.9 0.0 0.1 1.0 0.0 0.1"),  // The nearest tenths would hide the unknown time,
+    ((60, 0, 2), "1.0 0.0 0.1 1.1 0.0 0.1"),
+    ((50, 10, 0), "0.8 0.1 0.1 1.0 0.1 0.2"),   // raise the least,
+    ((58, 2, 0), "0.9 0.0 0.1 1.0 0.0 0.1"),    // lower the greatest
+    ((20, 20, 20), "0.3 0.3 0.4 1.0 0.3 0.7"),  // and not add up.
+    ((100, 0, 0), "1.6 0.0 0.0 1.6 0.0 0.0"),
+    ((0, 0, 1), "0.0 0.0 0.1 0.1 0.0 0.1"),
+    ((0, 0, 0), "0.0 0.0 0.0 0.0 0.0 0.0"),
+  )
+  with_tool(() => {
+    expect totals_in_hours(cold, warm, unknown).join(" ") == expected
+  })
+}
+
+test "rows and spells in hours are rounded, and verdicts aren't" with scenarios {
+  readings = """
+    time,temperature
+    2026-03-02 08:00,5
+    2026-03-02 08:10,-1
+    2026-03-02 08:20,5
+    2026-03-02 08:30,9
+    2026-03-02 08:40,9
+    """
+  expected = """
+    Period reviewed: 2026-03-02 08:00 to 2026-03-02 09:00
+    Safe range: 2 to 8 C
+
+    Piece  Log lines  Clock  Lasts  Really began
+    1      2-6        set    0.7 h  2026-03-02 08:00
+
+    Earliest start    Latest start      Lasts  State         Basis
+    2026-03-02 08:00  2026-03-02 08:00  0.1 h  in range      piece 1, 5 C
+    2026-03-02 08:10  2026-03-02 08:10  0.2 h  OUT OF RANGE  piece 1, -1 C
+    2026-03-02 08:20  2026-03-02 08:20  0.1 h  in range      piece 1, 5 C
+    2026-03-02 08:30  2026-03-02 08:30  0.2 h  OUT OF RANGE  piece 1, 9 C
+    2026-03-02 08:40  2026-03-02 08:40  0.3 h  UNKNOWN       nothing logged
+
+    In range      0.3 h
+    Out of range  0.3 h
+    Unknown       0.4 h
+    Period        1.0 h
+
+    Time outside the range: at least 0.3 h, at most 0.7 h
+
+    Heat alarm (above 8 C for 0.2 h): CERTAIN
+    Earliest start    Latest end                Lasts  Verdict  Seen
+    2026-03-02 08:30  2026-03-02 09:00  0.1 h or more  CERTAIN  9 C
+
+    Freeze alarm (-0.5 C or below for 0.2 h): UNKNOWN
+    Earliest start    Latest end                 Lasts  Verdict    Seen
+    2026-03-02 08:10  2026-03-02 08:20           0.2 h  ruled out  -1 C
+    2026-03-02 08:40  2026-03-02 09:00  0.0 h to 0.4 h  UNKNOWN    nothing
+
+    """
+  with_tool(() => {
+    write_file("log", readings)
+    times = "--every 10m --downloaded '2026-03-02 09:00'"
+    expect run_command("{usual} {times} --alarms --heat-for 10m --freeze-for 11m --hours")
+      == CommandResult { stdout: expected }
   })
 }

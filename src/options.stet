@@ -3,6 +3,7 @@ import cli
 import time
 import ./alarms { Alarm }
 import ./checks { Margins }
+import ./lengths { Unit }
 import ./pieces { Logger }
 import ./stamps { Calendar, Stamp }
 import ./temperature { Celsius, SafeRange }
@@ -28,6 +29,7 @@ pub data Options {
   slack: Duration = 10m,  // how far off a check's or an outage's time may be
   tolerance: Tolerance = 2,  // how many degrees a check may differ from the logger
   readings: Bool,  // print each reading's real time as CSV, in place of the report
+  hours: Bool,  // give the report's lengths in hours to one decimal, with bounds rounded outward
   alarms: Bool,  // say whether the heat and freeze alarms were reached
   heat_for: Duration?,  // how long above --high reaches the heat alarm, if not 10h
   freeze_at: Celsius?,  // the freeze alarm's limit, if not -0.5
@@ -36,6 +38,7 @@ pub data Options {
   where low <= high, "--low is above --high",
     interval > 0s, "--every has to be above 0",
     not (alarms and readings), "--alarms can't be used with --readings",
+    not (hours and readings), "--hours can't be used with --readings",
     alarms or heat_for is none, "--heat-for needs --alarms",
     alarms or freeze_at is none, "--freeze-at needs --alarms",
     alarms or freeze_for is none, "--freeze-for needs --alarms"
@@ -66,6 +69,7 @@ pub data Setup {
   range: SafeRange,
   margins: Margins,
   alarms: List<Alarm> = [],  // those to report on
+  unit: Unit = :minutes,     // of the report's lengths
 }
 
 pub data BadOption { message: Text }
@@ -107,6 +111,7 @@ pub fn Options.setup(self) -> Setup {
     range: SafeRange { low: @low, high: @high },
     margins: Margins { slack: whole_seconds("--slack", @slack), tolerance: @tolerance },
     alarms: if @alarms { [@heat_alarm(), @freeze_alarm()] } else { [] },
+    unit: if @hours { :hours } else { :minutes },
   }
 }
 

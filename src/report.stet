@@ -7,13 +7,13 @@ import ./review { Review }
 import ./spells
 import ./stamps { show }
 import ./temperature { Celsius }
-import ./timeline { Basis }
+import ./timeline { Basis, Entry }
 import ./totals { Period }
 import ./windows { Window, Windows }
 
 pub fn text(review: Review) -> Text {
   claim show_figures called
-  claim before show_figures(figures) { figures.are_true_of(review) }
+  claim before show_figures(figures, _) { figures.are_true_of(review) }
 
   sections = [
     heading(review),
@@ -49,7 +49,7 @@ fn piece_table(review: Review) -> Text {
     for index, began in show_starts(review.placement.bounds[at].starts) {
       rows.push(
         if index == 0 {
-          ["{at + 1}", lines, piece.clock.name, Unit.minutes.show(piece.length()), began]
+          ["{at + 1}", lines, piece.clock.name, review.setup.unit.show(piece.length()), began]
         } else {
           ["", "", "", "or", began]
         }
@@ -67,13 +67,20 @@ fn timeline_table(review: Review) -> Text {
     rows.push([
       show(entry.start.first),
       show(entry.start.last),
-      Unit.minutes.show_bounds(entry.length.first, entry.length.last),
+      show_length(entry, review.setup.unit),
       entry.state.label,
       show_basis(entry.basis) + outside_mark(period, entry.start.first, entry.end.last),
     ])
   }
 
   unicode.format_table(rows, [:left, :left, :right])
+}
+
+// Rounding up a row that's in range would count time without a reading as cold.
+fn show_length(entry: Entry, unit: Unit) -> Text {
+  if entry.state == :in_range { return unit.show(unit.round_down(entry.length.first)) }
+
+  unit.show_bounds(entry.length.first, entry.length.last)
 }
 
 fn outside_mark(period: Period, earliest_start: Int, latest_end: Int) -> Str {
@@ -135,34 +142,52 @@ spec fn Figures.are_true_of(self, found: Review) -> Bool {
 
 fn summary(review: Review) -> Text {
   totals = review.totals
-  show_figures(Figures {
+  figures = Figures {
     in_range: totals.in_range,
     out_of_range: totals.out_of_range,
     unknown: totals.unknown,
     period: review.setup.period.length(),
     at_least: totals.least_outside(),
     at_most: totals.greatest_outside(),
-  })
+  }
+
+  show_figures(figures, review.setup.unit)
 }
 
-fn show_figures(figures: Figures) -> Text {
+// Rounding each figure to the nearest would overstate what was read, narrow the bounds and spoil
+// the sum. So the bounds go outward, and the unknown time and the period follow from them.
+fn Figures.rounded(self, unit: Unit) -> Figures {
+  in_range = unit.round_down(@in_range)
+  (at_least, at_most) = (unit.round_down(@at_least), unit.round_up(@at_most))
+  Figures {
+    in_range,
+    out_of_range: at_least,
+    unknown: at_most - at_least,
+    period: in_range + at_most,
+    at_least,
+    at_most,
+  }
+}
+
+fn show_figures(exact: Figures, unit: Unit) -> Text {
+  figures = exact.rounded(unit)
   table_text = unicode.format_table(
     [
-      ["In range", Unit.minutes.show(figures.in_range)],
-      ["Out of range", Unit.minutes.show(figures.out_of_range)],
-      ["Unknown", Unit.minutes.show(figures.unknown)],
-      ["Period", Unit.minutes.show(figures.period)],
+      ["In range", unit.show(figures.in_range)],
+      ["Out of range", unit.show(figures.out_of_range)],
+      ["Unknown", unit.show(figures.unknown)],
+      ["Period", unit.show(figures.period)],
     ],
     [:left, :right],
   )
 
-  (least, greatest) = (Unit.minutes.show(figures.at_least), Unit.minutes.show(figures.at_most))
+  (least, greatest) = (unit.show(figures.at_least), unit.show(figures.at_most))
   "{table_text}\nTime outside the range: at least {least}, at most {greatest}\n"
 }
 
 fn alarm_section(review: Review, alarm: Alarm) -> Text {
   listed = spells.of(review, alarm)
-  title = "{show_alarm(alarm)}: {spells.worst_verdict(listed).label}\n"
+  title = "{show_alarm(alarm, review.setup.unit)}: {spells.worst_verdict(listed).label}\n"
   if listed.is_empty() { return title }
 
   var rows: List<List<Text>> = [["Earliest start", "Latest end", "Lasts", "Verdict", "Seen"]]
@@ -171,7 +196,7 @@ fn alarm_section(review: Review, alarm: Alarm) -> Text {
     rows.push([
       show(spell.earliest_start),
       show(spell.latest_end),
-      Unit.minutes.show_bounds(spell.least, spell.greatest),
+      review.setup.unit.show_bounds(spell.least, spell.greatest),
       spell.verdict.label,
       seen + outside_mark(review.setup.period, spell.earliest_start, spell.latest_end),
     ])
@@ -180,8 +205,8 @@ fn alarm_section(review: Review, alarm: Alarm) -> Text {
   title + unicode.format_table(rows, [:left, :left, :right])
 }
 
-fn show_alarm(alarm: Alarm) -> Text {
-  (limit, length) = (temperature.show(alarm.limit), Unit.minutes.show(alarm.length))
+fn show_alarm(alarm: Alarm, unit: Unit) -> Text {
+  (limit, length) = (temperature.show(alarm.limit), unit.show(alarm.length))
   match alarm.kind {
     :heat => "Heat alarm (above {limit} C for {length})"
     :freeze => "Freeze alarm ({limit} C or below for {length})"
