@@ -1,6 +1,7 @@
 // Reads the printed report back, and compares it with what really happened in a clinic. Times here
 // are in minutes since the log started.
 import ./clinic { Clinic, Event, Spell }
+import ./options { Setup }
 import ./temperature { State }
 
 // A row of the printed timeline. Pieces are numbered from 0, and a gap has none.
@@ -158,4 +159,64 @@ test "a long history shows the unknown stretches of every piece" {
 
   truth = clinic.after(spells) else panic("every reset here leaves a step back")
   compare_report(truth, each(0, 60, 130), each(70, 131, 250))
+}
+
+// Reads "1.5" as 90 minutes.
+fn read_hours(word: Str) -> Int {
+  (whole, some(tenth)) = word.cut('.') else panic("no decimal: {word}")
+  expect tenth.size == 1
+  6 * ("{whole}{tenth}".parse_digits(10) else panic("not a length: {word}"))
+}
+
+// The two lines have to have the same words, apart from their lengths.
+fn compare_line(exact: Str, rounded: Str) {
+  (words, others) = (exact.words().list(), rounded.words().list())
+  expect words.size == others.size
+  for at, word in words {
+    if words.get(at + 1) is not some("min" | "min," | "min):") {
+      expect others[at] == if word is "min" | "min," | "min):" { "h{word[3..]}" } else { word }
+      continue
+    }
+
+    excess = read_hours(others[at]) - (word.to_int() else panic("not a length: {word}"))
+    is_read = exact.starts_with("Out of range") or exact.lower_ascii().contains("in range")
+    if is_read or words[at - 1] == "least" or words.get(at + 2) is some("to" | "or") {
+      expect -6 < excess <= 0
+    } else if words[at - 1] is "most" | "to" {
+      expect 0 <= excess < 6
+    } else if words[0] == "Unknown" {
+      expect 0 <= excess < 12
+    } else if words[0] == "Period" {
+      expect -6 < excess < 6
+    } else {
+      expect -3 < excess <= 3
+    }
+  }
+}
+
+test "hours change only the lengths, keep every bound and add up" (
+  spells: List<Spell>,
+  a: u8,
+  b: u8,
+) {
+  truth = clinic.after(spells) else return
+  (from, to) = each(truth.period(0, 255), truth.period(a, b))
+  found = truth.review(from, to)
+  setup = Setup {
+    ..found.setup,
+    alarms: [
+      Alarm { kind: :heat, limit: 8, length: 50 * 60 },
+      Alarm { kind: :freeze, limit: 1, length: 20 * 60 },
+    ],
+  }
+
+  exact = text(Review(setup, found.log, found.evidence))
+  rounded = text(Review(Setup { ..setup, unit: :hours }, found.log, found.evidence))
+  lines = rounded.lines()
+  expect lines.size == exact.lines().size
+  for at, line in exact.lines() { compare_line(line, lines[at]) }
+
+  totals =
+    section(rounded, "In range").map(line => { read_hours(line.words().list().last_items(2)[0]) })
+  expect totals[0] + totals[1] + totals[2] == totals[3]
 }
