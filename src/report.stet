@@ -2,6 +2,7 @@
 import unicode
 import ./alarms { Alarm }
 import ./lengths { Unit }
+import ./order
 import ./placement { Source }
 import ./review { Review }
 import ./spells
@@ -14,6 +15,8 @@ import ./windows { Window, Windows }
 pub fn text(review: Review) -> Text {
   claim show_figures called
   claim before show_figures(figures, _) { figures.are_true_of(review) }
+  claim show_rounded called
+  claim before show_rounded(figures, unit) { figures.are_safe_to_show(review, unit) }
 
   sections = [
     heading(review),
@@ -140,6 +143,34 @@ spec fn Figures.are_true_of(self, found: Review) -> Bool {
     and @at_most == @period - @in_range
 }
 
+// The harm that rounding mustn't do: wherever the pieces really were, these figures claim no time
+// that wasn't read, and the worst case has room for all that wasn't read as cold. They add up, and
+// writing them rounds them no further.
+spec fn Figures.are_safe_to_show(self, found: Review, unit: Unit) -> Bool {
+  (logged, setup) = (found.log.pieces, found.setup)
+  (every starts: [Int] {
+    cold = review.seconds_read(logged, starts, setup, :in_range)
+    warm = review.seconds_read(logged, starts, setup, :out_of_range)
+    if order.allows(found.placement.bounds, starts) {
+      @in_range <= cold
+        and @out_of_range <= warm
+        and @at_least <= warm
+        and @at_most >= setup.period.to - setup.period.from - cold
+    }
+  })
+    and @in_range + @out_of_range + @unknown == @period
+    and @are_whole(unit)
+}
+
+spec fn Figures.are_whole(self, unit: Unit) -> Bool {
+  @in_range % unit.step == 0
+    and @out_of_range % unit.step == 0
+    and @unknown % unit.step == 0
+    and @period % unit.step == 0
+    and @at_least % unit.step == 0
+    and @at_most % unit.step == 0
+}
+
 fn summary(review: Review) -> Text {
   totals = review.totals
   figures = Figures {
@@ -157,6 +188,18 @@ fn summary(review: Review) -> Text {
 // Rounding each figure to the nearest would overstate what was read, narrow the bounds and spoil
 // the sum. So the bounds go outward, and the unknown time and the period follow from them.
 fn Figures.rounded(self, unit: Unit) -> Figures {
+  require @at_least == @out_of_range, @at_most == @out_of_range + @unknown
+  require @period == @in_range + @at_most
+  claim if unit == :minutes { result == self }
+  claim result.are_whole(unit)
+  claim result.in_range + result.out_of_range + result.unknown == result.period
+  claim result.at_least == result.out_of_range and result.at_most == result.period - result.in_range
+  claim 0 <= @in_range - result.in_range < 360
+  claim 0 <= @at_least - result.at_least < 360
+  claim 0 <= result.at_most - @at_most < 360
+  claim 0 <= result.unknown - @unknown < 720
+  claim -360 < result.period - @period < 360
+
   in_range = unit.round_down(@in_range)
   (at_least, at_most) = (unit.round_down(@at_least), unit.round_up(@at_most))
   Figures {
@@ -169,8 +212,9 @@ fn Figures.rounded(self, unit: Unit) -> Figures {
   }
 }
 
-fn show_figures(exact: Figures, unit: Unit) -> Text {
-  figures = exact.rounded(unit)
+fn show_figures(exact: Figures, unit: Unit) -> Text { show_rounded(exact.rounded(unit), unit) }
+
+fn show_rounded(figures: Figures, unit: Unit) -> Text {
   table_text = unicode.format_table(
     [
       ["In range", unit.show(figures.in_range)],
