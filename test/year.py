@@ -57,3 +57,16 @@ assert freeze[2:] == [
     f"{real(day, POWERED)} {real(day + 1, 0)} 0 min to {cut} min UNKNOWN nothing"
     for day in range(DAYS)
 ]
+
+# The warm time comes to 273.75 h, and the cold to 7026.25 h.
+hours = subprocess.check_output(command + ["--alarms", "--hours"], text=True)
+assert " min" not in hours and hours.count("\n") == alarms.count("\n")
+assert hours.count(" 0.7 h to 4.8 h ") == DAYS - 1
+assert """
+In range      7026.2 h
+Out of range   273.7 h
+Unknown       1460.1 h
+Period        8760.0 h
+
+Time outside the range: at least 273.7 h, at most 1733.8 h
+""" in hours
