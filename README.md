@@ -82,6 +82,30 @@ Each spell that may touch the period is measured whole, and the heading gives th
 
 `--freeze-at` has to be below `--low`, so a freezer needs its own. `--alarms` can't be used with `--readings`, and doesn't change the exit code.
 
+## Lengths in hours
+`--hours` gives every length in the report in hours, to one decimal place, including the alarms'. Nothing else changes, and lengths in options are written as before. It can't be used with `--readings`. The example's totals become:
+
+```
+In range       3.5 h
+Out of range   1.5 h
+Unknown        6.0 h
+Period        11.0 h
+
+Time outside the range: at least 1.5 h, at most 7.5 h
+```
+
+Rounding never counts unread time as cold or narrows a bound, so a figure may differ from the one that you'd get by hand.
+
+| Length | How it's rounded |
+|-|-|
+| Time in range, "Out of range", "at least", and the first figure of "… to …" or "… or more" | Down: 10 min is `0.1 h`. |
+| "At most", and the second figure of "… to …" | Up: 2 min is `0.1 h`. |
+| "Unknown" | It takes what the others lose, so that the totals add up. It may be up to 0.2 h over, even if nothing was unknown. |
+| "Period" | It's the sum of the three. That's exact for a whole number of tenths, such as a month, and otherwise within 0.1 h. |
+| Any other | To the nearest tenth, with a half going up. |
+
+So the timeline's rows needn't add up to the totals. Verdicts come from the exact lengths: a spell of 58 min is shown as `1.0 h`, and is still ruled out for an alarm of `1.0 h`.
+
 ## What it can't see
 A logger may miss any number of readings, and checks of its clock allow for that. But a reset has to leave a trace, and these may not:
 - A reset after which the stamps don't step back. It's still seen if it left a rejected line, or two stamps less than half an interval apart, so long as the logger missed at most one reading without leaving a line. Otherwise two pieces are taken for one.
@@ -101,6 +125,7 @@ The proofs start from the pieces, the checks and the outages as they were read, 
 - **Time without a reading is never counted as cold.** In every placement within the bounds, readings in range stand for at least the "In range" time, and in one of them for exactly that. The same goes for "Out of range".
 - "At least" is the time out of range, and "at most" is all of the period that isn't counted in range. In every possible placement, "at most" has room for each second that had no cold reading in the interval before it.
 - **The totals add up** exactly to the period, with unknown as the remainder, and none is negative.
+- **The totals in hours are still safe.** They're whole tenths, and add up. In every placement within the bounds, "In range", "Out of range" and "at least" are no more than the readings stand for, and "at most" has room for all that wasn't read as cold. Rounding moves each by less than 0.1 h, or 0.2 h for "Unknown". In minutes it moves none. The exact figures that the points above speak of are those before rounding. Rounding the pieces, the rows and the alarms is only tested.
 - A moment of a piece is marked in range exactly when a reading in range stands for it, and likewise out of range. All the rest of the piece is marked unknown. Turning those stretches into the timeline's rows is only tested.
 - **Readings keep their order and spacing.** Splitting keeps each reading that it accepts, unchanged and in order, and a piece's stamps always rise. `--readings` has one line for each, in that order. Within a piece, their earliest times are as far apart as their stamps, and so are their latest.
 - **An alarm that may have been reached is never ruled out.** In any placement within the bounds, take a time between the outer ends that's as long as the alarm, touches the period and has no clear time in it. Then it lies within a listed spell that isn't ruled out, and the heading isn't `ruled out` either.
@@ -112,6 +137,7 @@ The proofs start from the pieces, the checks and the outages as they were read, 
 - How narrow the bounds are: by order, against a list of every placement of small logs, and by outages and checks, on examples and small generated pieces. Two checks of the clock have to give the same result in either order.
 - The timeline's rows, and writing numbers and times as text, under the right labels.
 - The rest of the alarms: each spell's exact ends and lengths, what was seen, `POSSIBLE` against `UNKNOWN`, and what's left off the list. These are compared with a slow model on generated histories, and the verdicts with what really happened. That `--alarms` leaves the rest of the report alone is tested on examples.
+- That `--hours` changes only the lengths. On generated histories, the report is compared word by word with the one in minutes, and each length has to be rounded the right way.
 - The review as a whole, on generated histories of cuts, slow starts, checks, torn lines and missed readings, leaving out only those with a reset that can't be seen. The printed output is read back. Each reading's true time, and the true time out of range, have to be within the bounds. The timeline has to cover the period in order, within its printed starts and lengths, with the right state for every minute.
 - Speed. test/year.py runs a year of readings, one a minute, whose report takes a second or less, with or without `--alarms`.
 

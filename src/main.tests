@@ -59,11 +59,13 @@ test "README.md shows what its example prints" with scenarios {
   with_tool(() => {
     for (name, contents) in example { write_file(name, contents) }
 
-    outcome = run_command(
-      "log.csv --every 30m --started '2026-03-02 06:00' --downloaded '2026-03-02 17:00' "
-        + "--checks checks.csv --outages outages.csv"
-    )
+    command = "log.csv --every 30m --started '2026-03-02 06:00' --downloaded '2026-03-02 17:00' "
+      + "--checks checks.csv --outages outages.csv"
+    outcome = run_command(command)
     expect outcome.exit_code == 0 and readme.contains("```\n{outcome.stdout}```")
+
+    in_hours = run_command("{command} --hours").stdout.lines().last_items(6).join("\n")
+    expect readme.contains("```\n{in_hours}\n```")
   })
 }
 
