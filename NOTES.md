@@ -1,7 +1,7 @@
 # Notes
 
 ## Open questions
-- **Which way should `--hours` round?** The ticket says "to one decimal place", and its cases all come out exactly. The nearest tenth would break rules 1, 3 and 6: 10 min out of range would be "at least 0.2 h", and 2 min unknown "at most 0.0 h". So those figures go to the safe side, as "Hours" below says, and may differ from what staff get by hand. Does the monthly form accept that?
+- **Which way should `--hours` round?** The ticket says "to one decimal place", and its cases all come out exactly. The nearest tenth would break rules 1, 3 and 6: 10 min out of range would be "at least 0.2 h", and 2 min unknown "at most 0.0 h". So those figures go to the safe side, as README.md says under "Lengths in hours", and may differ from what staff get by hand. Does the monthly form accept that?
 
 ## Rules that must always hold
 1. Time without a reading is never counted as safely cold.
@@ -51,8 +51,7 @@
 - Each spell that may touch the period, if only at one end, is listed whole, unless it's ruled out with nothing seen. The heading gives the worst verdict listed, or `ruled out` with no table.
 
 ### Hours
-- A length that's known exactly goes to the nearest tenth of an hour, and a half goes up. That's a piece's, an alarm's, and a row's or a spell's that has one figure. But a row in range is rounded down (rule 1).
-- A least length is rounded down and a greatest up, so that they're still bounds. That's "at least", "at most", "or more" and both ends of "… to …". Two ends that differ never print as one.
-- "In range" and "Out of range" are least lengths too. "Unknown" is "at most" less "at least", and "Period" is the sum of the three. So "Unknown" may be up to 0.2 h over, even from nothing, and a period that isn't a whole number of tenths may get the tenth on either side.
-- Verdicts come from the exact lengths, so a spell that's ruled out may print as long as its alarm, and a certain one a tenth shorter.
+- A row that's in range is rounded down, though its length is exact (rule 1). Two ends of a length that differ never print as one figure.
+- "At most" is always "Out of range" plus "Unknown", as printed. To keep that, a period that isn't a whole number of tenths gets the tenth on either side, depending on the readings: 100 min is `1.6 h` if it's all in range, and `1.7 h` if it's all unknown.
+- An alarm's length goes to the nearest tenth and a spell's least goes down, so a certain spell may print a tenth shorter than its alarm.
 - `--hours` with `--readings` is refused with exit 2, naming both.

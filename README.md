@@ -118,14 +118,14 @@ The bounds and the alarms' verdicts can be wrong in those cases. Nor does it all
 - A temperature that was torn to another number, as 25 is to 2. If it ends its piece, it's shown but stands for no time.
 
 ## What's proved
-The proofs start from the pieces, the checks and the outages as they were read, and end at the numbers that are handed over for printing. A *placement* gives every piece a real start.
+The proofs start from the pieces, the checks and the outages as they were read, and end at the numbers that are handed over for printing. A *placement* gives every piece a real start. Where a point calls a total exact, it means before `--hours` rounds it.
 
 - **No possible time is ruled out.** If the order, the outages and the checks allow a placement, the run isn't refused for a contradiction, and each piece's bounds include it. src/possible.stet says what they allow. It takes each piece for one run of the clock, and the readings for the truth, so it doesn't cover what can't be seen. Refusing a contradiction, and narrowing the bounds as far as the evidence should, are only tested.
 - The pieces can all start at their earliest, or all at their latest, and every start that's left belongs to some placement within the bounds.
 - **Time without a reading is never counted as cold.** In every placement within the bounds, readings in range stand for at least the "In range" time, and in one of them for exactly that. The same goes for "Out of range".
 - "At least" is the time out of range, and "at most" is all of the period that isn't counted in range. In every possible placement, "at most" has room for each second that had no cold reading in the interval before it.
 - **The totals add up** exactly to the period, with unknown as the remainder, and none is negative.
-- **The totals in hours are still safe.** They're whole tenths, and add up. In every placement within the bounds, "In range", "Out of range" and "at least" are no more than the readings stand for, and "at most" has room for all that wasn't read as cold. Rounding moves each by less than 0.1 h, or 0.2 h for "Unknown". In minutes it moves none. The exact figures that the points above speak of are those before rounding. Rounding the pieces, the rows and the alarms is only tested.
+- **The totals in hours are still safe.** They're whole tenths, and add up. In every placement within the bounds, "In range", "Out of range" and "at least" are no more than the readings stand for, and "at most" has room for all that wasn't read as cold. Rounding moves each by less than 0.1 h, or 0.2 h for "Unknown". In minutes it moves none. Rounding the pieces, the rows and the alarms is only tested.
 - A moment of a piece is marked in range exactly when a reading in range stands for it, and likewise out of range. All the rest of the piece is marked unknown. Turning those stretches into the timeline's rows is only tested.
 - **Readings keep their order and spacing.** Splitting keeps each reading that it accepts, unchanged and in order, and a piece's stamps always rise. `--readings` has one line for each, in that order. Within a piece, their earliest times are as far apart as their stamps, and so are their latest.
 - **An alarm that may have been reached is never ruled out.** In any placement within the bounds, take a time between the outer ends that's as long as the alarm, touches the period and has no clear time in it. Then it lies within a listed spell that isn't ruled out, and the heading isn't `ruled out` either.
