@@ -118,25 +118,26 @@ The bounds and the alarms' verdicts can be wrong in those cases. Nor does it all
 - A temperature that was torn to another number, as 25 is to 2. If it ends its piece, it's shown but stands for no time.
 
 ## What's proved
-The proofs start from the pieces, the checks and the outages as they were read, and end at the numbers that are handed over for printing. A *placement* gives every piece a real start. Where a point calls a total exact, it means before `--hours` rounds it.
+A *placement* gives every piece a real start, and the *bounds* are the starts that the report leaves open for each piece.
 
-- **No possible time is ruled out.** If the order, the outages and the checks allow a placement, the run isn't refused for a contradiction, and each piece's bounds include it. src/possible.stet says what they allow. It takes each piece for one run of the clock, and the readings for the truth, so it doesn't cover what can't be seen. Refusing a contradiction, and narrowing the bounds as far as the evidence should, are only tested.
-- The pieces can all start at their earliest, or all at their latest, and every start that's left belongs to some placement within the bounds.
-- **Time without a reading is never counted as cold.** In every placement within the bounds, readings in range stand for at least the "In range" time, and in one of them for exactly that. The same goes for "Out of range".
-- "At least" is the time out of range, and "at most" is all of the period that isn't counted in range. In every possible placement, "at most" has room for each second that had no cold reading in the interval before it.
+The proofs take the options, the checks, the outages and the log's pieces as they were read, and each piece for one run of the clock. Reading the files, finding the resets and printing the results are only tested. So a missed reset, or anything else under "What it can't see", can still make the times, the totals and the verdicts wrong.
+
+- **No possible time is ruled out.** If the order, the outages and the checks allow a placement, it's within the bounds, and the run isn't refused for a contradiction. src/possible.stet says what they allow. That a real contradiction is refused, and that the bounds are as narrow as the evidence makes them, are only tested.
+- **The bounds keep the pieces in order.** The pieces can all start at their earliest, or all at their latest. Any start within a piece's bounds leaves room for the other pieces.
+- **Time without a reading is never counted as cold.** A reading stands for one interval at most. "In range" is the least time that readings in range stand for, over all placements within the bounds, and likewise "Out of range". "At least" is the time out of range, and "at most" is all of the period that isn't counted in range.
 - **The totals add up** exactly to the period, with unknown as the remainder, and none is negative.
-- **The totals in hours are still safe.** They're whole tenths, and add up. In every placement within the bounds, "In range", "Out of range" and "at least" are no more than the readings stand for, and "at most" has room for all that wasn't read as cold. Rounding moves each by less than 0.1 h, or 0.2 h for "Unknown". In minutes it moves none. Rounding the pieces, the rows and the alarms is only tested.
-- A moment of a piece is marked in range exactly when a reading in range stands for it, and likewise out of range. All the rest of the piece is marked unknown. Turning those stretches into the timeline's rows is only tested.
-- **Readings keep their order and spacing.** Splitting keeps each reading that it accepts, unchanged and in order, and a piece's stamps always rise. `--readings` has one line for each, in that order. Within a piece, their earliest times are as far apart as their stamps, and so are their latest.
-- **An alarm that may have been reached is never ruled out.** In any placement within the bounds, take a time between the outer ends that's as long as the alarm, touches the period and has no clear time in it. Then it lies within a listed spell that isn't ruled out, and the heading isn't `ruled out` either.
-- **An alarm is `CERTAIN` only if** readings past its limit stand for its whole length, unbroken, in one piece. That this run lies in the spell that's marked, and that such a run always gets `CERTAIN`, are only tested.
+- **The totals in hours are still safe.** They add up, "In range", "Out of range" and "at least" are no more than the readings stand for, and "at most" has room for all that wasn't read as cold. Rounding to hours moves a total by less than 0.1 h, or 0.2 h for "Unknown". That the report rounds no more than that, and only with `--hours`, is only tested. So is rounding the pieces, the rows and the alarms.
+- **Each moment of a piece gets the right state.** It's in range, or out of range, exactly when such a reading stands for it, and otherwise unknown. Making the timeline's rows from those states is only tested.
+- **Readings keep their order and spacing.** Splitting the log keeps each reading that it accepts, unchanged and in order, and a piece's stamps always rise. `--readings` has one line for each, in that order. Within a piece, their earliest times are as far apart as their stamps, and so are their latest.
+- **An alarm that may have been reached between the outer ends is never ruled out.** If some placement within the bounds leaves no clear time for as long as the alarm, and that time touches the period, then a spell covers it and isn't ruled out. Time beyond the outer ends doesn't count, so a power cut that began before the log may be `ruled out`, however long it really was.
+- **An alarm is `CERTAIN` only if** readings past its limit stand for its whole length, unbroken, somewhere in the log. That the right spell is marked, and that such a run always gets `CERTAIN`, are only tested.
 
 ## What's only tested
 - The C code, against Stet's own calendar and a list of impossible stamps.
 - Reading the options and the files, which lines are rejected, and where the log is split.
 - How narrow the bounds are: by order, against a list of every placement of small logs, and by outages and checks, on examples and small generated pieces. Two checks of the clock have to give the same result in either order.
 - The timeline's rows, and writing numbers and times as text, under the right labels.
-- The rest of the alarms: each spell's exact ends and lengths, what was seen, `POSSIBLE` against `UNKNOWN`, and what's left off the list. These are compared with a slow model on generated histories, and the verdicts with what really happened. That `--alarms` leaves the rest of the report alone is tested on examples.
+- The rest of the alarms: each spell's exact ends and lengths, what was seen, `POSSIBLE` against `UNKNOWN`, spells that may go on beyond the log, and what's left off the list. These are compared with a slow model on generated histories, and the verdicts with what really happened. That the report shows those spells under their worst verdict, and that `--alarms` leaves the rest of it alone, are tested on examples.
 - That `--hours` changes only the lengths. On generated histories, the report is compared word by word with the one in minutes, and each length has to be rounded the right way.
 - The review as a whole, on generated histories of cuts, slow starts, checks, torn lines and missed readings, leaving out only those with a reset that can't be seen. The printed output is read back. Each reading's true time, and the true time out of range, have to be within the bounds. The timeline has to cover the period in order, within its printed starts and lengths, with the right state for every minute.
 - Speed. test/year.py runs a year of readings, one a minute, whose report takes a second or less, with or without `--alarms`.
