@@ -63,3 +63,54 @@ README.md or NOTES.md names each of these. I tried them, and each could hurt a c
 - **`--hours` can print a real excursion as nothing.** Two minutes at -3 °C are `Out of range 0.0 h`, beside `Unknown 0.1 h` when no time was unknown. NOTES.md's open question covers this.
 
 One more isn't named anywhere. `--factory` takes no time of day, and a logger that resets to noon loses the protection of a rejected line: `12:00,12`, a torn line and `12:30,5` are one piece.
+
+## 2027-01-08, a second review, of dae8a3a
+The code hasn't changed since the review above, so its bugs still stand.
+
+**Tried, on the built program, and found nothing new:**
+- 19,000 random histories timed to the second, with lines torn or missed just after a reset, torn lines joined to the next, clocks reset before the log began, and checks at the edge of the slack. They left out bugs 1 and 2 above, and resets that can't be seen. Every true time was within its bounds, and shuffling and doubling the evidence moved none. Eleven had too much time in range, and each of those had a cut inside a set clock's piece, which is a gap listed above.
+- Formats with weekdays, week numbers, `%c`, `%r` and no separators, other time zones in `TZ`, a line of 70 MB, and a freezer's range.
+- A piped log, a folder as the log, the program through a link, and output to a full disk.
+- A year of a fridge whose temperature cycles, with up to 2,200 cuts or hourly checks. Each took 15 s or less.
+
+### Bugs, worst first
+**5. A check that found the logger's clock right is ignored, even when the log contradicts it.**
+
+    time,temperature
+    2000-01-01 00:00,5
+    2000-01-01 00:30,5
+    2000-01-01 01:00,5
+    2000-01-01 01:30,5
+    2000-01-01 02:00,5
+
+Run it with `--started "2026-03-02 06:00" --downloaded "2026-03-02 08:00" --every 30m`, and the one check `2026-03-02 07:00,,2026-03-02 07:00`.
+
+- The right answer: exit 2, naming the check. The reset piece fills both hours, so the clock can't have shown 2026 at 07:00. Either the check is wrong or this is another day's log. NOTES.md says that "a `logger_clock` that no piece can have shown" refuses the run, and the program does refuse it if the clock showed `07:11`.
+- What it did: exit 0 with no note, `In range 120 min`, and "at most 0 min" outside the range.
+- Such a check narrows nothing either. With `--downloaded "2026-03-02 10:30"` and a clock that was right at 09:00, the piece must have begun by 07:10. The report says 06:00 to 08:30, which is safe but too wide. A test in placement.tests expects a right clock to pin nothing, but neither README.md nor NOTES.md tells the user.
+
+**6. A log of several years takes minutes, once the checks have temperatures.** This writes three years of readings, with a cut each evening, a fridge that cycles between 2.1 and 7.9 °C, and two true checks a day:
+
+    import datetime as d, math
+    at = lambda year, m: f"{d.datetime(year, 1, 1) + d.timedelta(minutes=m):%F %R}"
+    deg = lambda m: round(5 + 2.9 * math.sin(m / 10), 1)
+    log, checks = open("log.csv", "w"), open("checks.csv", "w")
+    log.write("time,temperature\n")
+    checks.write("time,temperature,logger_clock\n")
+    for day in range(0, 1096 * 1440, 1440):
+        for m in range(0, 1020, 5): log.write(f"{at(2000, m)},{deg(day + m)}\n")
+        for m in (480, 960): checks.write(f"{at(2024, day + m)},{deg(day + m)},{at(2000, m)}\n")
+
+Run it with `--started "2024-01-01 00:00" --downloaded "2027-01-01 00:00" --every 5m --checks checks.csv`.
+
+- The right answer: a report in seconds. The log's 224,000 lines are fewer than test/year.py's, and it takes 0.5 s with the checks' temperatures left empty.
+- What it did: it took 109 s, and as long with `--from` for just the last month. One year of the same takes 5 s, so only a logger that's left unemptied for years meets this.
+
+### More gaps, for the owner to decide
+I tried each of these. Each could be meant, but could hurt a clinic.
+- **A sensor's error code of -127 can rule out a heat alarm.** The usual library for DS18B20 probes gives it for a loose wire, and it's taken for a temperature. One in the middle of 11 hours at 15 °C makes two short spells, `ruled out` with exit 0. With `ERR` in its place, the alarm is `POSSIBLE`.
+- **A second `--checks` or `--outages` drops the first file without a word.** A written 15 °C in the first file lost its note, and the heat alarm went from `POSSIBLE` to `ruled out`.
+- **Reset pieces from outside `--started` and `--downloaded` are moved inside, even when the log shows that they can't be.** A cold reset piece followed by the line `2026-02-20 09:00,5` counts as in range on 2 March, and only that line is rejected. Staff would meet this by giving the month's dates for a logger that wasn't emptied.
+- **A reset clock may show more time than has passed since its reset.** In an 11-hour log, `2000-01-01 20:00` and `20:30` after a set piece add 30 min in range, with exit 0. A stamp whose year slipped to 2006 also becomes a piece, and isn't rejected.
+- **A temperature with more than four decimal places isn't seen.** An hour of `-3.0999999`, as a float may be printed, is rejected. The freeze alarm is then `UNKNOWN`, with "nothing" seen.
+- **A check or an outage with the wrong year gets no note.** A written -3 °C dated 2025 for 2026 appears nowhere in the report.
