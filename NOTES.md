@@ -1,8 +1,5 @@
 # Notes
 
-## Open questions
-- **Which way should `--hours` round?** The ticket says "to one decimal place", and its cases all come out exactly. The nearest tenth would break rules 1, 3 and 6: 10 min out of range would be "at least 0.2 h", and 2 min unknown "at most 0.0 h". So those figures go to the safe side, as README.md says under "Lengths in hours", and may differ from what staff get by hand. Does the monthly form accept that?
-
 ## Rules that must always hold
 1. Time without a reading is never counted as safely cold.
 2. Readings keep their order and their spacing within each piece.
