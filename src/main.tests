@@ -822,3 +822,150 @@ test "a piece on either side of an outage, in hours" with scenarios {
     expect run_command(command) == CommandResult { stdout: expected }
   })
 }
+
+// A cut of nine hours tore line 3. The logger was then slow to start, and missed a reading.
+test "a line that's torn after its comma doesn't hide a reset" with scenarios {
+  readings = """
+    time,temperature
+    2000-01-01 00:00,5
+    2000-01-01 00:30,
+    2000-01-01 00:50,15
+    2000-01-01 01:20,14
+    2000-01-01 01:50,6
+    2000-01-01 02:20,5
+    """
+  expected = """
+    Period reviewed: 2026-03-02 04:15 to 2026-03-02 16:00
+    Safe range: 2 to 8 C
+
+    Piece  Log lines  Clock   Lasts  Really began
+    1      2-2        reset   0 min  2026-03-02 04:15 to 2026-03-02 14:30
+    2      3-3        reset   0 min  2026-03-02 04:15 to 2026-03-02 14:30
+    3      4-7        reset  90 min  2026-03-02 04:15 to 2026-03-02 14:30
+
+    Earliest start    Latest start                 Lasts  State         Basis
+    2026-03-02 04:15  2026-03-02 04:15  0 min to 615 min  UNKNOWN       nothing logged
+    2026-03-02 04:15  2026-03-02 14:30             0 min  in range      piece 1, 5 C
+    2026-03-02 04:15  2026-03-02 14:30  0 min to 615 min  UNKNOWN       nothing logged
+    2026-03-02 04:15  2026-03-02 14:30             0 min  UNKNOWN       piece 2, no reading
+    2026-03-02 04:15  2026-03-02 14:30  0 min to 615 min  UNKNOWN       nothing logged
+    2026-03-02 04:15  2026-03-02 14:30            60 min  OUT OF RANGE  piece 3, 14 to 15 C
+    2026-03-02 05:15  2026-03-02 15:30            30 min  in range      piece 3, 5 to 6 C
+    2026-03-02 05:45  2026-03-02 16:00  0 min to 615 min  UNKNOWN       nothing logged
+
+    In range       30 min
+    Out of range   60 min
+    Unknown       615 min
+    Period        705 min
+
+    Time outside the range: at least 60 min, at most 675 min
+
+    Heat alarm (above 8 C for 600 min): POSSIBLE
+    Earliest start    Latest end                   Lasts  Verdict   Seen
+    2026-03-02 04:15  2026-03-02 15:30    60 min or more  POSSIBLE  15 C
+    2026-03-02 05:45  2026-03-02 16:00  0 min to 615 min  UNKNOWN   nothing
+
+    Freeze alarm (-0.5 C or below for 60 min): UNKNOWN
+    Earliest start    Latest end                   Lasts  Verdict  Seen
+    2026-03-02 04:15  2026-03-02 14:30  0 min to 615 min  UNKNOWN  nothing
+    2026-03-02 05:45  2026-03-02 16:00  0 min to 615 min  UNKNOWN  nothing
+
+    Rejected
+    log line 3: the temperature can't be read
+
+    """
+  with_tool(() => {
+    write_file("log.csv", readings)
+    times = "--started '2026-03-02 04:15' --downloaded '2026-03-02 16:00'"
+    outcome = run_command("log.csv {times} --every 30m --alarms")
+    expect outcome.exit_code == 1 and outcome.stdout == expected
+  })
+}
+
+test "a torn stamp shows a reset, even if the logger took a whole interval to start"
+    with scenarios {
+  readings = """
+    time,temperature
+    2000-01-01 00:30,5
+    2000-01-01 01:00,5
+    2000-01-01 00:3
+    2000-01-01 01:30,5
+    2000-01-01 02:00,5
+    """
+  expected = """
+    Period reviewed: 2026-03-02 06:00 to 2026-03-02 17:00
+    Safe range: 2 to 8 C
+
+    Piece  Log lines  Clock   Lasts  Really began
+    1      2-3        reset  30 min  2026-03-02 06:00 to 2026-03-02 16:00
+    2      5-6        reset  30 min  2026-03-02 06:30 to 2026-03-02 16:30
+
+    Earliest start    Latest start                 Lasts  State     Basis
+    2026-03-02 06:00  2026-03-02 06:00  0 min to 600 min  UNKNOWN   nothing logged
+    2026-03-02 06:00  2026-03-02 16:00            30 min  in range  piece 1, 5 C
+    2026-03-02 06:30  2026-03-02 16:30  0 min to 600 min  UNKNOWN   nothing logged
+    2026-03-02 06:30  2026-03-02 16:30            30 min  in range  piece 2, 5 C
+    2026-03-02 07:00  2026-03-02 17:00  0 min to 600 min  UNKNOWN   nothing logged
+
+    In range       60 min
+    Out of range    0 min
+    Unknown       600 min
+    Period        660 min
+
+    Time outside the range: at least 0 min, at most 600 min
+
+    Rejected
+    log line 4: a row has a different number of cells than the header
+
+    """
+  with_tool(() => {
+    write_file("log.csv", readings)
+    times = "--started '2026-03-02 06:00' --downloaded '2026-03-02 17:00'"
+    outcome = run_command("log.csv {times} --every 30m")
+    expect outcome.exit_code == 1 and outcome.stdout == expected
+  })
+}
+
+test "a rejected temperature that's too late for a new clock leaves its piece whole"
+    with scenarios {
+  readings = """
+    time,temperature
+    2000-01-01 00:00,5
+    2000-01-01 00:30,5
+    2000-01-01 01:00,5
+    2000-01-01 01:30,ERR
+    2000-01-01 02:00,5
+    2000-01-01 02:30,5
+    """
+  expected = """
+    Period reviewed: 2026-03-02 06:00 to 2026-03-02 09:00
+    Safe range: 2 to 8 C
+
+    Piece  Log lines  Clock    Lasts  Really began
+    1      2-7        reset  150 min  2026-03-02 06:00 to 2026-03-02 06:30
+
+    Earliest start    Latest start                Lasts  State     Basis
+    2026-03-02 06:00  2026-03-02 06:00  0 min to 30 min  UNKNOWN   nothing logged
+    2026-03-02 06:00  2026-03-02 06:30           90 min  in range  piece 1, 5 C
+    2026-03-02 07:30  2026-03-02 08:00           30 min  UNKNOWN   piece 1, no reading
+    2026-03-02 08:00  2026-03-02 08:30           30 min  in range  piece 1, 5 C
+    2026-03-02 08:30  2026-03-02 09:00  0 min to 30 min  UNKNOWN   nothing logged
+
+    In range      120 min
+    Out of range    0 min
+    Unknown        60 min
+    Period        180 min
+
+    Time outside the range: at least 0 min, at most 60 min
+
+    Rejected
+    log line 5: the temperature can't be read
+
+    """
+  with_tool(() => {
+    write_file("log.csv", readings)
+    times = "--started '2026-03-02 06:00' --downloaded '2026-03-02 09:00'"
+    outcome = run_command("log.csv {times} --every 30m")
+    expect outcome.exit_code == 1 and outcome.stdout == expected
+  })
+}
