@@ -29,6 +29,7 @@ pub type Event =
   | check_thermometer
   | set_clock
   | tear_next_line
+  | spoil_next_temperature
   | miss(readings: Misses)  // These leave no line at all.
 
 pub data Spell {
@@ -51,8 +52,10 @@ pub data Clinic {
   uptime: Int = 0,
   log_began: Int = 0,
   is_tearing: Bool = false,
+  is_spoiling: Bool = false,
   to_miss: Int = 0,
-  last_stamp: Int = started,  // of the last whole line,
+  last_stamp: Int = started,  // of the last line that has one,
+  was_spoiled: Bool = false,  // whether that line lacks its temperature,
   torn: Int = 0,              // and the lines since
   restart: Restart? = none,
   has_hidden_reset: Bool = false,  // one of those that README.md says can't be seen
@@ -79,12 +82,14 @@ fn Clinic.take_reading(edit self, degrees: Int) {
     return
   }
 
-  @log.add("{stamps.show(@shown)},{degrees}\n")
-  if @restart is some(restart) and @last_stamp < @shown and restart.missed > min(@torn, 1) {
+  @log.add("{stamps.show(@shown)},{if @is_spoiling { "" } else { "{degrees}" }}\n")
+  may_miss = if @torn > 0 or @was_spoiled or @is_spoiling { 1 } else { 0 }
+  if @restart is some(restart) and @last_stamp < @shown and restart.missed > may_miss {
     @has_hidden_reset = true
   }
 
   (@last_stamp, @torn, @restart) = (@shown, 0, none)
+  (@was_spoiled, @is_spoiling) = (@is_spoiling, false)
 }
 
 // The clock is about to be reset or set, or the log to be downloaded.
@@ -142,6 +147,7 @@ pub fn Clinic.live(edit self, spell: Spell) {
       @shown = real(now)
     }
     :tear_next_line => @is_tearing = true
+    :spoil_next_temperature => @is_spoiling = true
     :miss(readings) => @to_miss = readings
   }
 }

@@ -1,3 +1,5 @@
+import ./stamps
+
 // The factory date is 2000-01-01, and the log ran through March 2026.
 const logger = Logger {
   factory: 946_684_800,
@@ -88,6 +90,45 @@ test "a reset is seen even if the logger is a few seconds slower to start than l
 test "a reset is seen even if every line of its first day was rejected" {
   text = "time,temperature\n2000-01-03 00:00,5\n" + "20\n".repeat(144) + "2000-01-02 00:00,5\n"
   expect lines_by_piece(parse(text, none, logger)) == [[2], [147]]
+}
+
+// Which line a cut tears. A joined line lost its line end too, so it runs into the new clock's
+// first.
+type Tear = last_before | first_after | joined
+
+// A reset clock's lines, from `age` seconds after it started.
+fn lines_from(age: Int, count: Size, header: Str) -> List<Text> {
+  List.filled_by(count, n => {
+    stamp = stamps.show(logger.factory + age + n * logger.interval)
+    header.replace("time", stamp).replace("temperature", "-1.5") + "\n"
+  })
+}
+
+test "no piece spans a reset that has a rejected line next to it, however that was torn" {
+  (header, tear) = (each("time,temperature", "temperature,time"), each(Tear.all))
+  before = lines_from(each(0, 600), each(2, 3), header)
+  first_new_line = before.size + if tear == :joined { 1 } else { 2 }
+
+  // The first reading is due within an interval of starting, and may be missed.
+  for age in [0, 1, 599, 600, 601, 1199, 1200] {
+    lines = before + lines_from(age, 3, header)
+    at = if tear == :first_after { before.size } else { before.size - 1 }
+    for size in 1..lines[at].size {
+      torn = lines[at][..size] + if tear == :joined { "" } else { "\n" }
+      log = parse("{header}\n{lines[..at].join("")}{torn}{lines[at + 1..].join("")}", none, logger)
+      expect log.rejected.is_empty()
+        or log.pieces.all(piece => not (piece.first().line < first_new_line <= piece.last().line))
+    }
+  }
+}
+
+test "a rejected line splits a clock's run only as long as the clock may be new" {
+  // Two temperatures, and how many lines with no stamp lie between them.
+  (previous, lost, own) = each(("ERR", 0, "5"), ("5", 0, "ERR"), ("5", 1, "5"), ("ERR", 3, "ERR"))
+  excess = each(-1, 0, 1)
+  stamp = stamps.show(logger.factory + (2 + lost) * logger.interval + excess)
+  text = "time,temperature\n2000-01-01 00:00,{previous}\n{"20\n".repeat(lost)}{stamp},{own}\n"
+  expect parse(text, none, logger).pieces.size == if excess > 0 { 1 } else { 2 }
 }
 
 test "a log is refused if it has no header, or goes back without a reset" {

@@ -35,7 +35,7 @@ test "a stamp that no reset explains is refused" {
 type Interval = Int where 1 <= it <= day
 type Count = Int where 0 <= it <= 200
 
-// Each run's first reading is due somewhere in its first interval.
+// Each run's first reading is due somewhere in its first interval, or at its very end.
 test "a reset that loses lines and misses at most one reading begins a piece" (
   interval: Interval,
   previous: u32,
@@ -44,7 +44,7 @@ test "a reset that loses lines and misses at most one reading begins a piece" (
   has_missed: Bool,
 ) {
   long_log = Logger { ..logger, downloaded: real + 400 * day, interval }
-  stamp = Int(phase) % interval + interval * (1 + lost + if has_missed { 1 } else { 0 })
+  stamp = Int(phase) % (interval + 1) + interval * (1 + lost + if has_missed { 1 } else { 0 })
 
   var pieces = List<Piece>()
   before = Reading { line: 1, stamp: Int(previous) % (400 * day), celsius: 5 }

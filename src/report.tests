@@ -43,7 +43,7 @@ fn states_by_minute(truth: Clinic, found: Review) -> List<State> {
   for piece in found.log.pieces {
     for at in 1..piece.readings.size {
       (reading, next) = (piece.readings[at - 1], piece.readings[at])
-      if next.line != reading.line + 1 { continue }
+      if next.line != reading.line + 1 or reading.celsius is none { continue }
 
       taken = truth.minute_of(reading)
       for minute in taken..min(taken + clinic.interval, truth.minute_of(next)) {
@@ -58,6 +58,7 @@ fn states_by_minute(truth: Clinic, found: Review) -> List<State> {
 // What the row for a stretch of a piece should give as its basis.
 fn expected_basis(truth: Clinic, found: Review, piece: Int, state: Str, span: Window) -> Text {
   degrees = found.log.pieces[piece].readings
+    .filter(reading => reading.celsius is not none)
     .map(reading => truth.minute_of(reading))
     .filter(minute => span.has(minute))
     .map(minute => truth.fridge[minute])

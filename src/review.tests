@@ -72,6 +72,26 @@ test "a check of the clock is safe wherever readings were missed around a cut" {
   }
 }
 
+// Generated histories seldom lose a temperature next to a cut that leaves no step back.
+test "the bounds are safe wherever temperatures were lost around a cut" {
+  steps: [(Minutes, Event); 5] = [
+    (1, :cut(20, false)),
+    (1, :miss(1)),
+    (1, :spoil_next_temperature),
+    (10, :spoil_next_temperature),
+    (14, :check_clock),
+  ]
+  for choice in 0..steps.size.pow(4) {
+    middle = List.filled_by(4, n => steps[choice / steps.size.pow(n) % steps.size])
+    history = [steps[0]] + middle + [(41, :check_clock)]
+    compare_with_truth(
+      history.map(((length, event)) => Spell { length, degrees: 5, event, error: 0 }),
+      0,
+      128,
+    )
+  }
+}
+
 test "a check of a clock whose every line was torn is no contradiction" {
   var truth = Clinic {}
   history: [(Minutes, Event); 5] = [
