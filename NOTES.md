@@ -11,6 +11,7 @@
 8. An alarm is `CERTAIN` only if readings past its limit stand for its whole length, unbroken.
 9. `--alarms` adds its two sections, and changes neither the rest of the report nor the exit code.
 10. `--hours` changes only the lengths and the tables' padding. Rules 1, 3 and 6 hold of the rounded figures too.
+11. Readings from both sides of a reset never share a piece if a rejected line is next to that reset, however it was torn. This assumes that the logger is first due to read within one interval of starting, inclusive, and then misses one reading at most.
 
 ## Other rules
 - A logger may miss any number of readings without leaving a line, except just after a reset. If the log could hide a whole run of the clock, hardly any check of the clock could be used. So rules 5 to 8 can't cover the resets that README.md lists under "What it can't see".
@@ -25,10 +26,11 @@
 - An impossible stamp rejects its line, and not the whole log. The report lists the line, and its time is unknown.
 - A stamp from `--started` to `--downloaded` is from a set clock. One from the factory date to halfway to `--started` is from a reset clock. Any other is rejected, as is one that would make a piece longer than the log.
 - The factory date has to be more than twice the log's length, plus two days, before `--started`, so that the two kinds can't be confused.
-- A piece begins where the clock changes between set and reset, and where a reset clock goes back to, or repeats, a time on the factory date. It also begins after rejected lines that could hide a reset, and at a reading in a reset clock's first two intervals that comes less than half an interval after the one before.
+- A piece begins where the clock changes between set and reset, and where a reset clock goes back to, or repeats, a time on the factory date. A set clock's stamps are real times, so a reset between two of them that left no stamp of its own splits nothing.
+- A reset clock's stamp may be a new clock's first if it's no more than two intervals after the factory date, plus one for each line just before it that gave no usable stamp. Exactly that far counts. Such a stamp also begins a piece if the line before it is rejected, if its own temperature is, or if it isn't at least half an interval after the stamp before.
 - Any other repeated stamp is rejected. Any other step back refuses the whole log, since either line could be the wrong one.
 - A time that ends its line, and could take another digit, as `07:4` could, is taken for torn and isn't read.
-- A temperature that isn't a number from -273.15 to 500, with at most four decimal places, is listed as rejected. Its stamp still counts for splitting.
+- A temperature that isn't a number from -273.15 to 500, with at most four decimal places, is listed as rejected. Its line keeps its stamp, so it may be a piece by itself.
 - Both ends of the safe range are in range, and too cold is as out of range as too warm.
 - A line that can't be read in the checks or the outages refuses the run.
 - An outage or a written temperature that disagrees with a set clock's piece gets a note. One that leaves a reset piece nowhere to go refuses the run, and so does a `logger_clock` that no piece can have shown, however many readings it missed.

@@ -49,7 +49,7 @@ The files are CSV with a header. Times are the clinic's own, as in `2026-03-02 0
 
 A time in the checks or the outages may be off by `--slack` (10 minutes).
 
-**Reading the totals.** A reading stands for the time until the next one, up to one interval. The last of a piece stands for no time, and nor does one before a rejected line. "In range" and "Out of range" are what the period holds however the pieces are placed, and the rest is unknown. The least time outside the range takes unknown time as cold, and the greatest takes it as out of range.
+**Reading the totals.** A reading stands for the time until the next one, up to one interval. The last of a piece stands for no time, and nor does one before a line with no usable stamp. If only a line's temperature is rejected, the reading before it in its piece still stands. "In range" and "Out of range" are what the period holds however the pieces are placed, and the rest is unknown. The least time outside the range takes unknown time as cold, and the greatest takes it as out of range.
 
 The exit code is 0 for a report, even of a warm fridge, and 1 for a report with rejected lines. It's 2 if there's no report, because of a bad option or file, or evidence that contradicts itself.
 
@@ -108,7 +108,7 @@ So the timeline's rows needn't add up to the totals. Verdicts come from the exac
 
 ## What it can't see
 A logger may miss any number of readings, and checks of its clock allow for that. But a reset has to leave a trace, and these may not:
-- A reset after which the stamps don't step back. It's still seen if it left a rejected line, or two stamps less than half an interval apart, so long as the logger missed at most one reading without leaving a line. Otherwise two pieces are taken for one.
+- A reset after which the stamps don't step back. It's still seen if it left a rejected line, or two stamps less than half an interval apart, so long as the logger was first due to read within one interval of starting, and then missed at most one reading without leaving a line. Otherwise two pieces are taken for one.
 - A clock that gave the log no whole reading, if it ran in it for more than an interval, plus one for each rejected line. A check of that clock may then be taken for another piece's.
 
 The bounds and the alarms' verdicts can be wrong in those cases. Nor does it allow for:
@@ -134,12 +134,12 @@ The proofs take the options, the checks, the outages and the log's pieces as the
 
 ## What's only tested
 - The C code, against Stet's own calendar and a list of impossible stamps.
-- Reading the options and the files, which lines are rejected, and where the log is split.
+- Reading the options and the files, which lines are rejected, and where the log is split. The line on either side of a reset is torn at every byte, and if it's rejected, no piece may span the reset.
 - How narrow the bounds are: by order, against a list of every placement of small logs, and by outages and checks, on examples and small generated pieces. Two checks of the clock have to give the same result in either order.
 - The timeline's rows, and writing numbers and times as text, under the right labels.
 - The rest of the alarms: each spell's exact ends and lengths, what was seen, `POSSIBLE` against `UNKNOWN`, spells that may go on beyond the log, and what's left off the list. These are compared with a slow model on generated histories, and the verdicts with what really happened. That the report shows those spells under their worst verdict, and that `--alarms` leaves the rest of it alone, are tested on examples.
 - That `--hours` changes only the lengths. On generated histories, the report is compared word by word with the one in minutes, and each length has to be rounded the right way.
-- The review as a whole, on generated histories of cuts, slow starts, checks, torn lines and missed readings, leaving out only those with a reset that can't be seen. The printed output is read back. Each reading's true time, and the true time out of range, have to be within the bounds. The timeline has to cover the period in order, within its printed starts and lengths, with the right state for every minute.
+- The review as a whole, on generated histories of cuts, slow starts, checks, torn lines, lost temperatures and missed readings, leaving out only those with a reset that can't be seen. The printed output is read back. Each reading's true time, and the true time out of range, have to be within the bounds. The timeline has to cover the period in order, within its printed starts and lengths, with the right state for every minute.
 - Speed. test/year.py runs a year of readings, one a minute, whose report takes a second or less, with or without `--alarms`.
 
 Overflow and indexes are checked at run time wherever the compiler can't rule out a fault, so the proofs are about runs that don't panic.

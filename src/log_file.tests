@@ -69,13 +69,15 @@ test "a log that doesn't pad its numbers is read, if a comma shows that each sta
 test "a line with no temperature still shows a reset" {
   text = "time,temperature\n2000-01-01 00:10,5\n2000-01-01 00:00,ERR\n2000-01-01 00:20,5\n"
   log = parse(text, none, logger)
-  expect lines_by_piece(log) == [[2], [3, 4]]
+  expect lines_by_piece(log) == [[2], [3], [4]]
+  expect lines_by_piece(parse(text.replace("00:20", "00:21"), none, logger)) == [[2], [3, 4]]
   expect log.rejected == [Remark { line: 3, message: "the temperature can't be read" }]
 }
 
 test "a torn line that could hide a reset ends the piece" {
   text = "time,temperature\n2000-01-01 00:00,5\n20\n2000-01-01 00:10,5\n20\n2000-01-01 00:30,5\n"
-  expect lines_by_piece(parse(text, none, logger)) == [[2], [4, 6]]
+  expect lines_by_piece(parse(text, none, logger)) == [[2], [4], [6]]
+  expect lines_by_piece(parse(text.replace("00:30", "00:31"), none, logger)) == [[2], [4, 6]]
 }
 
 test "a reset is seen even if the logger is a few seconds slower to start than last time" {

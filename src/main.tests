@@ -91,7 +91,12 @@ test "a reading with no temperature keeps its place among the repaired readings"
     write_file("log", log.replace("00:30,9", "00:30,ERR"))
     outcome = run_command("{usual} --readings")
     expect outcome.exit_code == 1
-    expect outcome.stdout.lines()[5] == "6,2,2000-01-01 00:30,2026-03-02 09:30,2026-03-02 13:00,"
+    expect outcome.stdout.lines()[5] == "6,3,2000-01-01 00:30,2026-03-02 09:00,2026-03-02 13:30,"
+
+    // This one is too late to be next to a reset, so it stays in its piece.
+    write_file("log", log.replace("01:30,5", "01:30,ERR"))
+    expect run_command("{usual} --readings").stdout.lines()[7]
+      == "8,2,2000-01-01 01:30,2026-03-02 10:30,2026-03-02 14:00,"
   })
 }
 

@@ -9,7 +9,7 @@ pub data Reading {
   line: Int,
   stamp: Stamp,
   celsius: Celsius?,
-  lost_before: Size = 0,  // How many lines were rejected since the reading before.
+  lost_before: Size = 0,  // How many lines just before it gave no usable stamp.
 }
 
 // Whether the logger's clock shows the real time, or counts from its factory date.
@@ -72,14 +72,16 @@ fn begins_piece(current: Piece, reading: Reading, clock: ClockState, logger: Log
 
   (previous, stamp, lost) = (current.last().stamp, reading.stamp, reading.lost_before)
 
-  // Whether this may be a new clock's first whole reading, after the lost lines and a missed one.
-  may_be_first = clock == :reset and (stamp - logger.factory) / (lost + 2) < logger.interval
+  // Whether this may be a new clock's first stamp. That allows an interval for the logger to start,
+  // one for a missed reading, and one for each lost line.
+  may_be_first = clock == :reset and (stamp - logger.factory).ceil_div(lost + 2) <= logger.interval
   if stamp > previous {
     if current.offset(stamp) > logger.downloaded - logger.started { fail Refusal.out_of_reach }
 
-    // The stamps don't go back if a reset's first lines were lost, or if the logger was slower to
-    // start than last time, which looks like a reading that came far too soon.
-    return may_be_first and (lost > 0 or 2 * (stamp - previous) < logger.interval)
+    // The stamps needn't go back at a reset. It may only have torn a line, or the logger may have
+    // been slower to start than last time, which looks like a reading that came far too soon.
+    may_be_torn = lost > 0 or current.last().celsius is none or reading.celsius is none
+    return may_be_first and (may_be_torn or 2 * (stamp - previous) < logger.interval)
   }
 
   if may_be_first or clock == :reset and stamp < logger.factory + day { return true }

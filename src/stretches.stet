@@ -7,8 +7,8 @@ import ./temperature { SafeRange, State }
 pub data Stretch { from: Stamp, to: Stamp, state: State }
 
 // Whether the latest reading at `time` is in `state`, is less than `interval` old, and isn't the
-// piece's last, after which the power may have failed at once. Nor may a rejected line follow it,
-// since that may have been taken at any time.
+// piece's last, after which the power may have failed at once. Nor may a line with no usable stamp
+// follow it, since that may have been taken at any time.
 pub spec fn vouches(
   readings: [Reading],
   interval: Int,
