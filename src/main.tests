@@ -974,3 +974,66 @@ test "a rejected temperature that's too late for a new clock leaves its piece wh
     expect outcome.exit_code == 1 and outcome.stdout == expected
   })
 }
+
+test "a loose wire's -127 doesn't break a spell of heat" with scenarios {
+  readings = """
+    time,temperature
+    2026-03-02 04:00,5
+    2026-03-02 05:00,15
+    2026-03-02 06:00,15
+    2026-03-02 07:00,15
+    2026-03-02 08:00,15
+    2026-03-02 09:00,15
+    2026-03-02 10:00,-127
+    2026-03-02 11:00,15
+    2026-03-02 12:00,15
+    2026-03-02 13:00,-127.00
+    2026-03-02 14:00,15
+    2026-03-02 15:00,15
+    2026-03-02 16:00,5
+    2026-03-02 17:00,5
+    """
+  expected = """
+    Period reviewed: 2026-03-02 04:00 to 2026-03-02 17:00
+    Safe range: 2 to 8 C
+
+    Piece  Log lines  Clock    Lasts  Really began
+    1      2-15       set    780 min  2026-03-02 04:00
+
+    Earliest start    Latest start        Lasts  State         Basis
+    2026-03-02 04:00  2026-03-02 04:00   60 min  in range      piece 1, 5 C
+    2026-03-02 05:00  2026-03-02 05:00  300 min  OUT OF RANGE  piece 1, 15 C
+    2026-03-02 10:00  2026-03-02 10:00   60 min  UNKNOWN       piece 1, no reading
+    2026-03-02 11:00  2026-03-02 11:00  120 min  OUT OF RANGE  piece 1, 15 C
+    2026-03-02 13:00  2026-03-02 13:00   60 min  UNKNOWN       piece 1, no reading
+    2026-03-02 14:00  2026-03-02 14:00  120 min  OUT OF RANGE  piece 1, 15 C
+    2026-03-02 16:00  2026-03-02 16:00   60 min  in range      piece 1, 5 C
+
+    In range      120 min
+    Out of range  540 min
+    Unknown       120 min
+    Period        780 min
+
+    Time outside the range: at least 540 min, at most 660 min
+
+    Heat alarm (above 8 C for 600 min): POSSIBLE
+    Earliest start    Latest end                     Lasts  Verdict   Seen
+    2026-03-02 05:00  2026-03-02 16:00  300 min to 660 min  POSSIBLE  15 C
+
+    Freeze alarm (-0.5 C or below for 60 min): UNKNOWN
+    Earliest start    Latest end                  Lasts  Verdict  Seen
+    2026-03-02 10:00  2026-03-02 11:00  0 min to 60 min  UNKNOWN  nothing
+    2026-03-02 13:00  2026-03-02 14:00  0 min to 60 min  UNKNOWN  nothing
+
+    Rejected
+    log line 8: the temperature can't be read
+    log line 11: the temperature can't be read
+
+    """
+  with_tool(() => {
+    write_file("log.csv", readings)
+    times = "--started '2026-03-02 04:00' --downloaded '2026-03-02 17:00'"
+    outcome = run_command("log.csv {times} --every 1h --alarms")
+    expect outcome.exit_code == 1 and outcome.stdout == expected
+  })
+}
