@@ -1,6 +1,7 @@
 test "checks are read, and a mistake in one refuses the file" {
   header = "time,temperature,logger_clock\n"
   expect parse("{header}1970-01-01 00:01,4.5,\n") == [Check { line: 2, time: 60, celsius: 4.5 }]
+  expect parse("{header}1970-01-01 00:01,-127,\n") == [Check { line: 2, time: 60, celsius: -127 }]
   expect parse("{header}1970-01-01 00:01,,1970-01-01 00:00")
     == [Check { line: 2, time: 60, clock: 0 }]
   expect parse(

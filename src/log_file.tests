@@ -74,6 +74,28 @@ test "a line with no temperature still shows a reset" {
   expect log.rejected == [Remark { line: 3, message: "the temperature can't be read" }]
 }
 
+// Both kinds of clock log this cell, and the reset one both while it's new and later.
+fn log_with_temperature(cell: Str) -> LogFile {
+  var text = "time,temperature\n2026-03-02 10:00,{cell}\n"
+  for tens in 0..6 {
+    text.add("2000-01-01 00:{tens}0,{if tens % 3 == 1 { cell } else { "5" }}\n")
+  }
+
+  parse(text, none, logger)
+}
+
+test "the probe's error code leaves the same log as ERR, however it's written" {
+  number = "-{"0".repeat(each(0..3))}127{each("", ".", ".0", ".00", ".0000", ".0000000", "e0")}"
+  around = each("", " ", "\"")
+  expect log_with_temperature("{around}{number}{around}") == log_with_temperature("ERR")
+}
+
+test "every other temperature is believed" (drawn: temperature.Celsius) {
+  celsius = each(drawn, -127.0001, -126.9999, -128, 127, 85)
+  log = log_with_temperature(temperature.show(celsius))
+  expect celsius == -127 or log.rejected.is_empty() and log.pieces[0].first().celsius == celsius
+}
+
 test "a torn line that could hide a reset ends the piece" {
   text = "time,temperature\n2000-01-01 00:00,5\n20\n2000-01-01 00:10,5\n20\n2000-01-01 00:30,5\n"
   expect lines_by_piece(parse(text, none, logger)) == [[2], [4], [6]]
