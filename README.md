@@ -49,6 +49,8 @@ The files are CSV with a header. Times are the clinic's own, as in `2026-03-02 0
 
 A time in the checks or the outages may be off by `--slack` (10 minutes).
 
+A loose wire makes the probe log -127. In the log, that number is rejected just as `ERR` is, however it's written.
+
 **Reading the totals.** A reading stands for the time until the next one, up to one interval. The last of a piece stands for no time, and nor does one before a line with no usable stamp. If only a line's temperature is rejected, the reading before it in its piece still stands. "In range" and "Out of range" are what the period holds however the pieces are placed, and the rest is unknown. The least time outside the range takes unknown time as cold, and the greatest takes it as out of range.
 
 The exit code is 0 for a report, even of a warm fridge, and 1 for a report with rejected lines. It's 2 if there's no report, because of a bad option or file, or evidence that contradicts itself.
@@ -115,6 +117,7 @@ The bounds and the alarms' verdicts can be wrong in those cases. Nor does it all
 - Clock drift.
 - Readings that are in the log twice. They can pass for a new piece, and be counted twice.
 - A warm or cold spell that falls wholly between two readings. A check that saw it can misplace a piece, or refuse the run.
+- Error codes other than -127. Any other numeric error code is believed, such as 85, unless it's outside -273.15 to 500.
 - A temperature that was torn to another number, as 25 is to 2. If it ends its piece, it's shown but stands for no time.
 
 ## What's proved

@@ -1,7 +1,10 @@
 // Reads the logger's file.
 import ./pieces { Logger, Piece, Reading }
 import ./rows { Remark, Row }
-import ./temperature
+import ./temperature { Celsius }
+
+// What the probe logs when its wire is loose.
+const probe_error: Celsius = -127
 
 pub data LogFile {
   pieces: List<Piece> = [],
@@ -9,10 +12,15 @@ pub data LogFile {
   longest_loss: Size = 0,  // The most lines in a row that gave no reading.
 }
 
+fn parse_logged_temperature(cell: Str) -> Celsius? {
+  celsius = try temperature.parse(cell)
+  if celsius == probe_error { none } else { celsius }
+}
+
 fn parse_reading(row: Row, format: Text?, lost_before: Size) -> Reading {
   stamp = row.parse_stamp(0, format)
     else fail row.remark("the stamp is impossible, or not in the log's format")
-  Reading { line: row.line, stamp, celsius: temperature.parse(row.cells()[1]), lost_before }
+  Reading { line: row.line, stamp, celsius: parse_logged_temperature(row.cells()[1]), lost_before }
 }
 
 // `format` is strptime's, or none for the standard one. A bad line is rejected by itself.
