@@ -1037,3 +1037,21 @@ test "a loose wire's -127 doesn't break a spell of heat" with scenarios {
     expect outcome.exit_code == 1 and outcome.stdout == expected
   })
 }
+
+test "a second --checks doesn't drop a warm check" with scenarios {
+  readings = """
+    time,temperature
+    2026-03-02 04:00,5
+    2026-03-02 04:30,5
+    2026-03-02 16:30,5
+    2026-03-02 17:00,5
+    """
+  with_tool(() => {
+    write_file("log.csv", readings)
+    write_file("a.csv", "time,temperature,logger_clock\n2026-03-02 10:00,15,\n")
+    write_file("b.csv", "time,temperature,logger_clock\n2026-03-02 16:45,5,\n")
+    times = "--started '2026-03-02 04:00' --downloaded '2026-03-02 17:00'"
+    outcome = run_command("log.csv {times} --every 30m --alarms --checks a.csv --checks b.csv")
+    expect outcome.exit_code == 2 and outcome.stdout == "" and outcome.stderr.contains("--checks")
+  })
+}
