@@ -1055,3 +1055,29 @@ test "a second --checks doesn't drop a warm check" with scenarios {
     expect outcome.exit_code == 2 and outcome.stdout == "" and outcome.stderr.contains("--checks")
   })
 }
+
+// The options come from the help, so that one that's added later is tried too.
+test "no file that's named is dropped, since each option for one refuses a second" with scenarios {
+  with_tool(() => {
+    for_files = run_command("--help").stdout
+      .lines()
+      .filter(line => line.words().get(1) == "PATH")
+      .map(line => copy line.trim().cut(' ').0)
+    expect for_files.has("--checks") and for_files.has("--outages")
+
+    for name in ["a", "b"] {
+      write_file(name, "time,temperature,logger_clock,start,end\n")
+    }
+
+    for option in for_files {
+      expect run_command("{option} a {usual}").exit_code == 0
+      for again in ["{option} a", "{option} b", "{option}=b", "{option} b {option} a"] {
+        outcome = run_command("{option} a {usual} {again}")
+        expect outcome.exit_code == 2 and outcome.stdout == ""
+        expect outcome.stderr.contains("{option} can only be given once")
+      }
+    }
+
+    expect run_command("{usual} log").exit_code == 2
+  })
+}
