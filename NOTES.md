@@ -37,6 +37,7 @@
 - A `logger_clock` is left out, with a note, if it fits several pieces, could be from a run that left no reading in the log, or is far from its piece's readings. Far is more than one interval, plus one for each of the most lines rejected in a row. A run at either end of the log counts, even if only the slack puts the check there. One written before `--started` or after `--downloaded` is ignored.
 - A written temperature that's out of range gets a note, and adds no minutes.
 - A gap's printed length is a safe bound, and may be wider than any placement gives.
+- Any repeated option but `--checks` and `--outages` takes its last value.
 - `--format` has to give the date, the hour and the minute, and can't name a time zone.
 
 ### Alarms

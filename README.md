@@ -47,7 +47,7 @@ The files are CSV with a header. Times are the clinic's own, as in `2026-03-02 0
 | `--outages` | `start,end` | No piece with a reset clock spans an outage. The list needn't be complete. |
 | `--checks` | `time,temperature,logger_clock` | A temperature rules out times at which the logger would differ from it by more than `--tolerance` (2 °C). What the logger's clock showed pins its piece. Either may be left empty. |
 
-A time in the checks or the outages may be off by `--slack` (10 minutes).
+`--checks` and `--outages` each take one file, and are refused if they're given twice. A time in the checks or the outages may be off by `--slack` (10 minutes).
 
 A loose wire makes the probe log -127. In the log, that number is rejected just as `ERR` is, however it's written.
 
