@@ -1081,3 +1081,16 @@ test "no file that's named is dropped, since each option for one refuses a secon
     expect run_command("{usual} log").exit_code == 2
   })
 }
+
+test "six in the evening isn't placed at six in the morning" with scenarios {
+  with_tool(() => {
+    write_file("log.csv", "time,temperature\n03/02/2026 06:00 PM,5\n03/02/2026 06:30 PM,5\n")
+    command = "log.csv --started '2026-03-02 00:00' --downloaded '2026-03-02 23:00' --every 30m"
+    outcome = run_command("{command} --format '%m/%d/%Y {each("%H:%M %p", "%I:%M PM")}'")
+    expect outcome.exit_code == 2 and outcome.stdout == ""
+    expect outcome.stderr.contains("--format") and outcome.stderr.contains("%I and %p go together")
+
+    printed = run_command("{command} --format '%m/%d/%Y %I:%M %p'").stdout
+    expect printed.contains("set    30 min  2026-03-02 18:00\n")
+  })
+}
