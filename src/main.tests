@@ -1094,3 +1094,46 @@ test "six in the evening isn't placed at six in the morning" with scenarios {
     expect printed.contains("set    30 min  2026-03-02 18:00\n")
   })
 }
+
+// Returns where a reading of 2 March is placed, or none if its format is refused.
+fn time_placed(format: Str, written: Str) -> Text? {
+  write_file("log", "time,temperature\n2026-03-02 {written},5\n")
+  outcome = run_command("{usual} --downloaded '2026-03-02 23:00' --readings --format '%F {format}'")
+  if outcome.exit_code == 2 and outcome.stderr.contains("%I and %p go together") { return none }
+
+  expect outcome.exit_code == 0
+  copy outcome.stdout.lines()[1].split(',').list()[3]
+}
+
+test "each way to write a 24-hour hour is read without PM, and refused with it" with scenarios {
+  (format, written) = each(
+    ("%H:%M", "21:30"),
+    ("%_2H:%M", "21:30"),
+    ("%OH:%M", "21:30"),
+    ("%k:%M", "21:30"),
+    ("%R", "21:30"),
+    ("%R %%p %%I", "21:30 %p %I"),
+    ("%T", "21:30:00"),
+    ("%X", "21:30:00"),
+    ("%EX", "21:30:00"),
+    ("%c", "Mon Mar 2 21:30:00 2026"),
+  )
+  with_tool(() => {
+    expect time_placed(format, written) == "2026-03-02 21:30"
+    expect time_placed("{format} %p", "{written.replace("21", "09")} PM") is none
+    expect time_placed("%^p {format}", "PM {written.replace("21", "09")}") is none
+  })
+}
+
+test "each way to write a 12-hour hour is read with PM, and refused without it" with scenarios {
+  format = each("%I:%M", "%l:%M", "%-I:%M", "%OI:%M")
+  with_tool(() => {
+    expect time_placed("{format} %p", "9:30 PM") == "2026-03-02 21:30"
+    expect time_placed("%^p {format}", "pm 9:30") == "2026-03-02 21:30"
+    expect time_placed("%r", "09:30:00 PM") == "2026-03-02 21:30"
+    expect time_placed(format, "9:30") is none
+
+    // None of these reads PM. glibc's strptime has no %P.
+    for other in ["PM", "%%p", "%P"] { expect time_placed("{format} {other}", "9:30 PM") is none }
+  })
+}
