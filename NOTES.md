@@ -39,6 +39,7 @@
 - A gap's printed length is a safe bound, and may be wider than any placement gives.
 - Any repeated option but `--checks` and `--outages` takes its last value.
 - `--format` has to give the date, the hour and the minute, and can't name a time zone.
+- `--format` is refused with exit 2 if it has `%p` with a 24-hour hour (`%H`, `%k`, `%R`, `%T`, `%X` or `%c`), or a 12-hour hour (`%I` or `%l`) with neither `%p` nor `%r`.
 
 ### Alarms
 - A temperature is past the heat limit if it's above `--high`, and past the freeze limit if it's at or below `--freeze-at` (-0.5). `--heat-for` (10h) and `--freeze-for` (60m) give the alarms' lengths.

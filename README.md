@@ -39,7 +39,7 @@ Time outside the range: at least 90 min, at most 450 min
 
 `--started` and `--downloaded` say when the log really began and ended, and `--every` how often the logger takes a reading. `--from` and `--to` choose another period to review, and `--readings` prints each reading's earliest and latest real time as CSV. The range is 2 to 8 °C and the factory date is 2000-01-01, unless you say otherwise: see `--help`.
 
-The files are CSV with a header. Times are the clinic's own, as in `2026-03-02 06:00`, with the year in full, and with or without seconds. If the log's differ, give strptime's format, as in `--format "%d/%m/%y %H:%M"`.
+The files are CSV with a header. Times are the clinic's own, as in `2026-03-02 06:00`, with the year in full, and with or without seconds. If the log's differ, give strptime's format, as in `--format "%d/%m/%y %H:%M"`. For a 12-hour clock, `%I` and `%p` go together, as in `%I:%M %p` or `%r`.
 
 | File | Columns | How it bounds a piece |
 |-|-|-|

@@ -104,6 +104,13 @@ pub fn Options.setup(self) -> Setup {
     }
   }
 
+  if @format is some(format) and ignores_am_or_pm(format) {
+    fail BadOption {
+      message: "in --format, %I and %p go together: "
+        + "a 12-hour hour needs AM or PM, and a 24-hour hour can't have it",
+    }
+  }
+
   Setup {
     logger,
     format: @format,
@@ -147,13 +154,26 @@ fn whole_seconds(option: Str, duration: Duration) -> Size {
   duration.seconds()
 }
 
+// The letter of each of a format's directives, such as the H of %H or of %_2H.
+fn directives(format: Str) -> List<u8> {
+  modifiers = ascii_set("_-^#EO0123456789")
+  without_escapes = format.replace("%%", "")
+  without_escapes.split('%').list()[1..].filter_map(rest => rest.get(rest.skip(0, modifiers)))
+}
+
 // strptime reads a zone that timegm then ignores, and reads %s in the computer's own zone.
 fn names_time_zone(format: Str) -> Bool {
-  modifiers = ascii_set("_-^#EO0123456789")
-  directives = format.replace("%%", "")
-  directives.split('%')
-    .list()[1..]
-    .any(rest => rest.get(rest.skip(0, modifiers)) is some('z' | 'Z' | 's'))
+  directives(format).any(letter => letter is 'z' | 'Z' | 's')
+}
+
+// strptime drops PM from a 24-hour hour, and takes a 12-hour hour by itself for the morning.
+fn ignores_am_or_pm(format: Str) -> Bool {
+  letters = directives(format)
+  if letters.has('p') {
+    letters.any(letter => letter is 'H' | 'k' | 'R' | 'T' | 'X' | 'c')
+  } else {
+    letters.any(letter => letter is 'I' | 'l') and not letters.has('r')
+  }
 }
 
 test "a time zone is found in a format, however it's written" {
