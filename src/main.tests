@@ -1137,3 +1137,46 @@ test "each way to write a 12-hour hour is read with PM, and refused without it" 
     for other in ["PM", "%%p", "%P"] { expect time_placed("{format} {other}", "9:30 PM") is none }
   })
 }
+
+test "a check that found the clock right moves a reset piece, or refuses the run" with scenarios {
+  readings = """
+    time,temperature
+    2000-01-01 00:00,5
+    2000-01-01 00:30,5
+    2000-01-01 01:00,5
+    2000-01-01 01:30,5
+    2000-01-01 02:00,5
+    """
+  expected = """
+    Period reviewed: 2026-03-02 06:00 to 2026-03-02 10:30
+    Safe range: 2 to 8 C
+
+    Piece  Log lines  Clock    Lasts  Really began
+    1      2-6        reset  120 min  2026-03-02 06:00 to 2026-03-02 07:10
+
+    Earliest start    Latest start                  Lasts  State     Basis
+    2026-03-02 06:00  2026-03-02 06:00    0 min to 70 min  UNKNOWN   nothing logged
+    2026-03-02 06:00  2026-03-02 07:10            120 min  in range  piece 1, 5 C
+    2026-03-02 08:00  2026-03-02 09:10  80 min to 150 min  UNKNOWN   nothing logged
+
+    In range      120 min
+    Out of range    0 min
+    Unknown       150 min
+    Period        270 min
+
+    Time outside the range: at least 0 min, at most 150 min
+
+    """
+  with_tool(() => {
+    write_file("log.csv", readings)
+    command = "log.csv --started '2026-03-02 06:00' --every 30m --checks checks.csv"
+
+    write_file("checks.csv", "time,temperature,logger_clock\n2026-03-02 07:00,,2026-03-02 07:00\n")
+    expect run_command("{command} --downloaded '2026-03-02 08:00'")
+      == refusal(explain(:evidence(:check(2))))
+
+    write_file("checks.csv", "time,temperature,logger_clock\n2026-03-02 09:00,,2026-03-02 09:00\n")
+    expect run_command("{command} --downloaded '2026-03-02 10:30'")
+      == CommandResult { stdout: expected }
+  })
+}
