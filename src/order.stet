@@ -11,6 +11,13 @@ pub spec fn allows(bounds: [Bound], starts: [Int]) -> Bool {
     and every i in 1..bounds.size { starts[i - 1] + bounds[i - 1].length <= starts[i] }
 }
 
+// Whether `bounds` allow no placement that `wider` doesn't.
+pub spec fn are_within(bounds: [Bound], wider: [Bound]) -> Bool {
+  every starts: [Int] {
+    if allows(bounds, starts) { allows(wider, starts) }
+  }
+}
+
 // Whether the pieces can all begin at their earliest, and all at their latest.
 pub spec fn is_tight(bounds: [Bound]) -> Bool {
   (every bound in bounds { not bound.starts.is_empty() })

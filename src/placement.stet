@@ -4,7 +4,9 @@ import ./log_file { LogFile }
 import ./order { Bound }
 import ./outages { Outage }
 import ./pieces { Logger, Piece }
-import ./possible { explain_clocks, is_possible, showed, some_piece_showed }
+import ./possible {
+  avoid_outages, avoid_right_clocks, explain_clocks, is_possible, showed, some_piece_showed,
+}
 import ./stamps { Stamp }
 import ./windows { Window, Windows }
 
@@ -42,22 +44,39 @@ pub fn place(log: LogFile, logger: Logger, evidence: Evidence) -> Placement {
     }
   }
 
+  // No reset piece is left across a time when the power was off, or the clock was seen to be right.
+  claim every starts: [Int] {
+    if succeeds and order.allows(result.bounds, starts) {
+      avoid_outages(log.pieces, evidence.outages, evidence.margins.slack, starts)
+        and avoid_right_clocks(log.pieces, logger, evidence.checks, evidence.margins.slack, starts)
+    }
+  }
+
   var placement = Placement { bounds: log.pieces.map(piece => widest_bound(piece, logger)) }
   if not order.tighten(edit placement.bounds) { fail Contradiction.no_room }
 
-  for outage in evidence.outages {
+  slack = evidence.margins.slack
+  for at, outage in evidence.outages {
     invariant are_bounds_of(placement.bounds, log.pieces)
+    invariant every starts: [Int] {
+      if order.allows(placement.bounds, starts) {
+        avoid_outages(log.pieces, evidence.outages[..at], slack, starts)
+      }
+    }
+
     invariant every starts: [Int] {
       if is_possible(log, logger, evidence, starts) { order.allows(placement.bounds, starts) }
     }
 
     placement.rule_out(log.pieces, :outage(outage.line), (_, bound) => {
-      outage.rules_out(bound.length, evidence.margins.slack)
+      outage.rules_out(bound.length, slack)
     })
   }
 
+  spec after_outages = placement.bounds
   for check in evidence.checks {
     invariant are_bounds_of(placement.bounds, log.pieces)
+    invariant order.are_within(placement.bounds, after_outages)
     invariant every starts: [Int] {
       if is_possible(log, logger, evidence, starts) { order.allows(placement.bounds, starts) }
     }
@@ -101,15 +120,27 @@ fn Placement.rule_out(
   ruled_out: fn(Piece, Bound) -> Windows,
 ) {
   proved require are_bounds_of(@bounds, pieces)
-  claim if succeeds { are_bounds_of(@bounds, pieces) }
+  claim if succeeds {
+    are_bounds_of(@bounds, pieces) and order.are_within(@bounds, old @bounds)
+  }
+
   claim every starts: [Int] {
     if order.allows(old @bounds, starts) and escape(pieces, old @bounds, starts, ruled_out) {
       succeeds and order.allows(@bounds, starts)
     }
   }
 
+  claim every starts: [Int] {
+    if succeeds and order.allows(@bounds, starts) { escape(pieces, old @bounds, starts, ruled_out) }
+  }
+
   var has_changed = false
   for at, piece in pieces {
+    invariant order.are_within(@bounds, old @bounds)
+    invariant every starts: [Int] {
+      if order.allows(@bounds, starts) { escape(pieces[..at], old @bounds, starts, ruled_out) }
+    }
+
     invariant has_changed or @bounds == old @bounds
     invariant every starts: [Int] {
       if order.allows(old @bounds, starts) and escape(pieces, old @bounds, starts, ruled_out) {
@@ -178,7 +209,10 @@ fn clock_age(piece: Piece, logger: Logger) -> Int {
 // Applies the checks of the logger's clock.
 fn Placement.pin_all(edit self, log: LogFile, logger: Logger, evidence: Evidence) {
   proved require are_bounds_of(@bounds, log.pieces)
-  claim if succeeds { are_bounds_of(@bounds, log.pieces) }
+  claim if succeeds {
+    are_bounds_of(@bounds, log.pieces) and order.are_within(@bounds, old @bounds)
+  }
+
   claim every starts: [Int] {
     if order.allows(old @bounds, starts) and explain_clocks(log, logger, evidence, starts) {
       succeeds and order.allows(@bounds, starts)
@@ -218,6 +252,7 @@ fn Placement.pin_all(edit self, log: LogFile, logger: Logger, evidence: Evidence
   // Pinning one piece narrows the others, which can change what any other check says. So they're
   // all tried until nothing changes, and their order makes no difference.
   loop {
+    invariant order.are_within(@bounds, old @bounds)
     invariant every starts: [Int] {
       if order.allows(old @bounds, starts) and explain_clocks(log, logger, evidence, starts) {
         order.allows(@bounds, starts) and explain_all(sightings, log.pieces, starts, slack)
@@ -243,7 +278,10 @@ fn Placement.pin_all(edit self, log: LogFile, logger: Logger, evidence: Evidence
 // several pieces may fit.
 fn Placement.pin(edit self, pieces: [Piece], sighting: Sighting, reach: Int, slack: Int) -> Doubt? {
   proved require are_bounds_of(@bounds, pieces)
-  claim if succeeds { are_bounds_of(@bounds, pieces) }
+  claim if succeeds {
+    are_bounds_of(@bounds, pieces) and order.are_within(@bounds, old @bounds)
+  }
+
   claim every starts: [Int] {
     if order.allows(old @bounds, starts)
         and some_piece_showed(pieces, starts, sighting.shown, sighting.time, slack) {

@@ -1,21 +1,20 @@
 // Says which placements the evidence allows, for the claims of placement.stet and review.stet. It's
 // kept apart from the code that finds them, so that one slip can't change both.
+import ./checks { Check }
 import ./log_file { LogFile }
+import ./outages { Outage }
 import ./pieces { Logger, Piece }
 import ./placement { Evidence }
 
 // Whether the order, the outages and the checks allow the pieces to have begun at `starts`.
 pub spec fn is_possible(log: LogFile, logger: Logger, evidence: Evidence, starts: [Int]) -> Bool {
   are_in_order(log.pieces, logger, starts)
+    and avoid_outages(log.pieces, evidence.outages, evidence.margins.slack, starts)
     and (every i in 0..starts.size {
       piece = log.pieces[i]
-      piece.clock == :set
-        or (every outage in evidence.outages {
-          outage.allows(starts[i], piece.last().stamp - piece.first().stamp, evidence.margins.slack)
-        })
-          and every check in evidence.checks {
-            check.allows(piece, starts[i], logger.interval, evidence.margins)
-          }
+      piece.clock == :set or every check in evidence.checks {
+        check.allows(piece, starts[i], logger.interval, evidence.margins)
+      }
     })
     and explain_clocks(log, logger, evidence, starts)
 }
@@ -33,6 +32,33 @@ spec fn are_in_order(pieces: [Piece], logger: Logger, starts: [Int]) -> Bool {
 
 spec fn ends_at(piece: Piece, start: Int) -> Int {
   start + piece.last().stamp - piece.first().stamp
+}
+
+// Whether each piece with a reset clock is wholly before or after each outage.
+pub spec fn avoid_outages(pieces: [Piece], listed: [Outage], slack: Int, starts: [Int]) -> Bool {
+  every outage in listed, i in 0..min(pieces.size, starts.size) {
+    pieces[i].clock == :set
+      or outage.allows(starts[i], pieces[i].last().stamp - pieces[i].first().stamp, slack)
+  }
+}
+
+// Whether each piece with a reset clock is wholly before or after each check, from within the log,
+// that found the clock right.
+pub spec fn avoid_right_clocks(
+  pieces: [Piece],
+  logger: Logger,
+  written: [Check],
+  slack: Int,
+  starts: [Int],
+) -> Bool {
+  every check in written, i in 0..min(pieces.size, starts.size) {
+    if pieces[i].clock == :reset
+        and logger.started <= check.time <= logger.downloaded
+        and check.clock is some(shown)
+        and check.time - slack <= shown <= check.time + slack {
+      ends_at(pieces[i], starts[i]) <= check.time + slack or starts[i] >= check.time - slack
+    }
+  }
 }
 
 // Whether each check of the clock saw one that was right, one from outside the log, one that had
