@@ -34,7 +34,9 @@
 - Both ends of the safe range are in range, and too cold is as out of range as too warm.
 - A line that can't be read in the checks or the outages refuses the run.
 - An outage or a written temperature that disagrees with a set clock's piece gets a note. One that leaves a reset piece nowhere to go refuses the run, and so does a `logger_clock` that no piece can have shown, however many readings it missed.
-- A `logger_clock` is left out, with a note, if it fits several pieces, could be from a run that left no reading in the log, or is far from its piece's readings. Far is more than one interval, plus one for each of the most lines rejected in a row. A run at either end of the log counts, even if only the slack puts the check there. One written before `--started` or after `--downloaded` is ignored.
+- A `logger_clock` within `--slack` of its check's time says that the clock was set then. Each reset piece has to end by the check's time plus the slack, or begin no earlier than that time less the slack. If that leaves a piece nowhere, the run is refused, naming the check. These are applied before the other clocks, so if one of each kind clash, the other is named.
+- Any other `logger_clock` is left out, with a note, if it fits several pieces, could be from a run that left no reading in the log, or is far from its piece's readings. Far is more than one interval, plus one for each of the most lines rejected in a row. A run at either end of the log counts, even if only the slack puts the check there.
+- A `logger_clock` written before `--started` or after `--downloaded` is ignored, right or wrong.
 - A written temperature that's out of range gets a note, and adds no minutes.
 - A gap's printed length is a safe bound, and may be wider than any placement gives.
 - Any repeated option but `--checks` and `--outages` takes its last value.

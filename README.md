@@ -45,7 +45,7 @@ The files are CSV with a header. Times are the clinic's own, as in `2026-03-02 0
 |-|-|-|
 | The log | `time,temperature` | Pieces keep their order. One whose clock was set stays where its stamps say. |
 | `--outages` | `start,end` | No piece with a reset clock spans an outage. The list needn't be complete. |
-| `--checks` | `time,temperature,logger_clock` | A temperature rules out times at which the logger would differ from it by more than `--tolerance` (2 °C). What the logger's clock showed pins its piece. Either may be left empty. |
+| `--checks` | `time,temperature,logger_clock` | A temperature rules out times at which the logger would differ from it by more than `--tolerance` (2 °C). What the logger's clock showed pins its piece. If it showed the right time, no piece with a reset clock spans the check. Either may be left empty. |
 
 `--checks` and `--outages` each take one file, and are refused if they're given twice. A time in the checks or the outages may be off by `--slack` (10 minutes).
 
@@ -125,7 +125,8 @@ A *placement* gives every piece a real start, and the *bounds* are the starts th
 
 The proofs take the options, the checks, the outages and the log's pieces as they were read, and each piece for one run of the clock. Reading the files, finding the resets and printing the results are only tested. So a missed reset, or anything else under "What it can't see", can still make the times, the totals and the verdicts wrong.
 
-- **No possible time is ruled out.** If the order, the outages and the checks allow a placement, it's within the bounds, and the run isn't refused for a contradiction. src/possible.stet says what they allow. That a real contradiction is refused, and that the bounds are as narrow as the evidence makes them, are only tested.
+- **No possible time is ruled out.** If the order, the outages and the checks allow a placement, it's within the bounds, and the run isn't refused for a contradiction. src/possible.stet says what they allow.
+- **No reset piece is left across an outage, or a check that found the clock right.** Every placement within the bounds keeps it to one side, to within the slack, or else the run is refused. That the other checks narrow the bounds as they should, and are refused if they contradict the log, is only tested.
 - **The bounds keep the pieces in order.** The pieces can all start at their earliest, or all at their latest. Any start within a piece's bounds leaves room for the other pieces.
 - **Time without a reading is never counted as cold.** A reading stands for one interval at most. "In range" is the least time that readings in range stand for, over all placements within the bounds, and likewise "Out of range". "At least" is the time out of range, and "at most" is all of the period that isn't counted in range.
 - **The totals add up** exactly to the period, with unknown as the remainder, and none is negative.
@@ -138,7 +139,7 @@ The proofs take the options, the checks, the outages and the log's pieces as the
 ## What's only tested
 - The C code, against Stet's own calendar and a list of impossible stamps.
 - Reading the options and the files, which lines are rejected, and where the log is split. The line on either side of a reset is torn at every byte, and if it's rejected, no piece may span the reset.
-- How narrow the bounds are: by order, against a list of every placement of small logs, and by outages and checks, on examples and small generated pieces. Two checks of the clock have to give the same result in either order.
+- How narrow the bounds are: by order, against a list of every placement of small logs, and by written temperatures and clocks that were wrong, on examples and small generated pieces. Two checks of the clock have to give the same result in either order.
 - The timeline's rows, and writing numbers and times as text, under the right labels.
 - The rest of the alarms: each spell's exact ends and lengths, what was seen, `POSSIBLE` against `UNKNOWN`, spells that may go on beyond the log, and what's left off the list. These are compared with a slow model on generated histories, and the verdicts with what really happened. That the report shows those spells under their worst verdict, and that `--alarms` leaves the rest of it alone, are tested on examples.
 - That `--hours` changes only the lengths. On generated histories, the report is compared word by word with the one in minutes, and each length has to be rounded the right way.

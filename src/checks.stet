@@ -27,6 +27,11 @@ fn parse_check(row: Row) -> Check {
   Check { line: row.line, time: row.stamp(0), celsius, clock }
 }
 
+// Whether the logger's clock showed the real time, as nearly as the check's own time is known.
+pub fn Check.found_clock_right(self, slack: Int) -> Bool {
+  @clock is some(shown) and (shown - @time).abs() <= slack
+}
+
 type Disagreement = warmer | colder
 
 fn disagreement(reading: Reading, written: Celsius, tolerance: Celsius) -> Disagreement? {

@@ -86,8 +86,34 @@ pub fn place(log: LogFile, logger: Logger, evidence: Evidence) -> Placement {
     })
   }
 
+  // A clock that was right had been set, so each reset piece came before that check or after it.
+  for at, check in evidence.checks {
+    invariant are_bounds_of(placement.bounds, log.pieces)
+    invariant order.are_within(placement.bounds, after_outages)
+    invariant every starts: [Int] {
+      if order.allows(placement.bounds, starts) {
+        avoid_right_clocks(log.pieces, logger, evidence.checks[..at], slack, starts)
+      }
+    }
+
+    invariant every starts: [Int] {
+      if is_possible(log, logger, evidence, starts) { order.allows(placement.bounds, starts) }
+    }
+
+    if not (check.found_clock_right(slack) and is_during_log(check, logger)) { continue }
+
+    placement.rule_out(log.pieces, :check(check.line), (piece, bound) => match piece.clock {
+      :set => Windows()
+      :reset => Windows.between(check.time + slack - bound.length + 1, check.time - slack - 1)
+    })
+  }
+
   placement.pin_all(log, logger, evidence)
   placement
+}
+
+fn is_during_log(check: Check, logger: Logger) -> Bool {
+  logger.started <= check.time <= logger.downloaded
 }
 
 fn widest_bound(piece: Piece, logger: Logger) -> Bound {
@@ -206,7 +232,7 @@ fn clock_age(piece: Piece, logger: Logger) -> Int {
   if piece.clock == :reset { piece.first().stamp - logger.factory } else { 0 }
 }
 
-// Applies the checks of the logger's clock.
+// Applies the checks that found the logger's clock wrong.
 fn Placement.pin_all(edit self, log: LogFile, logger: Logger, evidence: Evidence) {
   proved require are_bounds_of(@bounds, log.pieces)
   claim if succeeds {
@@ -233,8 +259,7 @@ fn Placement.pin_all(edit self, log: LogFile, logger: Logger, evidence: Evidence
   var sightings = List<Sighting>()
   for check in evidence.checks {
     shown = check.clock else continue
-    is_right = (shown - check.time).abs() <= slack
-    if is_right or not (logger.started <= check.time <= logger.downloaded) { continue }
+    if check.found_clock_right(slack) or not is_during_log(check, logger) { continue }
 
     source = Source.check(check.line)
     if shown < logger.factory { fail Contradiction.evidence(source) }

@@ -112,8 +112,29 @@ test "a check that's far from its piece's readings is left out, unless lost line
   expect starts_of(place(log, logger, sightings([(50, 41)]))) == [[(9, 9)]]
 }
 
-test "a clock that's right, has just restarted or was seen outside the log pins nothing" {
-  seen = each((50, real + 50), (50, 9), (50, 10), (-1, 20), (101, 35))
+test "a clock that's right, to within the slack, keeps a reset piece to either side" {
+  expect starts_of(place(log_of([0, 30]), logger, sightings([(50, real + 50)])))
+    == [[(0, 20), (50, 70)]]
+
+  nearly_right = sightings([(50, real + each(48, 50, 52))], slack: 2)
+  expect starts_of(place(log_of([0, 30]), logger, nearly_right)) == [[(0, 22), (48, 70)]]
+  expect starts_of(place(log_of([0, 52]), logger, nearly_right)) == [[(0, 0), (48, 48)]]
+  expect place(log_of([0, 53]), logger, nearly_right) fails :evidence(:check(2))
+}
+
+test "a clock that's right agrees with a set clock's piece, and gets no note" {
+  placed = place(log_of([real, real + 60, 0, 30]), logger, sightings([(50, real + 50)]))
+  expect starts_of(placed) == [[(0, 0)], [(60, 70)]] and placed.notes.is_empty()
+}
+
+test "a clock that's right can settle which piece another check saw" {
+  (log, checks) = (log_of([0, 20, 0, 20]), sightings([(50, 15), (19, real + 19)]).checks)
+  settled = place(log, logger, Evidence { checks: each(checks, checks.reversed()) })
+  expect starts_of(settled) == [[(35, 35)], [(55, 80)]] and settled.notes.is_empty()
+}
+
+test "a clock that has just restarted or was seen outside the log pins nothing" {
+  seen = each((-1, real - 1), (101, real + 101), (50, 9), (50, 10), (-1, 20), (101, 35))
   expect starts_of(place(log_of([0, 30]), logger, sightings([seen]))) == [[(0, 70)]]
 }
 

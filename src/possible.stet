@@ -10,6 +10,7 @@ import ./placement { Evidence }
 pub spec fn is_possible(log: LogFile, logger: Logger, evidence: Evidence, starts: [Int]) -> Bool {
   are_in_order(log.pieces, logger, starts)
     and avoid_outages(log.pieces, evidence.outages, evidence.margins.slack, starts)
+    and avoid_right_clocks(log.pieces, logger, evidence.checks, evidence.margins.slack, starts)
     and (every i in 0..starts.size {
       piece = log.pieces[i]
       piece.clock == :set or every check in evidence.checks {
