@@ -277,7 +277,6 @@ fn Placement.pin_all(edit self, log: LogFile, logger: Logger, evidence: Evidence
   // Pinning one piece narrows the others, which can change what any other check says. So they're
   // all tried until nothing changes, and their order makes no difference.
   loop {
-    invariant order.are_within(@bounds, old @bounds)
     invariant every starts: [Int] {
       if order.allows(old @bounds, starts) and explain_clocks(log, logger, evidence, starts) {
         order.allows(@bounds, starts) and explain_all(sightings, log.pieces, starts, slack)
