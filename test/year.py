@@ -70,3 +70,15 @@ Period        8760.0 h
 
 Time outside the range: at least 273.7 h, at most 1733.8 h
 """ in hours
+
+# With no other evidence, checks that found the clock right in each gap hold a piece to two hours.
+with open("right", "w") as right:
+    right.write("time,temperature,logger_clock\n")
+    for day in range(DAYS):
+        right.writelines(f"{real(day, m)},,{real(day, m)}\n" for m in range(POWERED + 60, 1440, 60))
+
+command = [os.environ["PROGRAM"], "log", "--checks", "right"] + command[command.index("--started"):]
+pieces = subprocess.check_output(command, text=True).split("\n\n")[1].splitlines()[1:]
+assert len(pieces) == DAYS
+for day, piece in enumerate(pieces):
+    assert piece.endswith(f"min  {real(day, -60 if day else 0)} to {real(day, 60)}"), piece
