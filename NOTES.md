@@ -1,5 +1,8 @@
 # Notes
 
+## Open questions
+- **Is rule 11 meant for set clocks too?** If a cut tears a line, and the staff set the clock again before it logs a usable stamp, the readings on both sides stay in one piece. Only a reset clock's stamps are split at a rejected line. A set clock's are real times, so none is misplaced, and the gap between them is unknown.
+
 ## Rules that must always hold
 1. Time without a reading is never counted as safely cold.
 2. Readings keep their order and their spacing within each piece.
@@ -26,7 +29,7 @@
 - An impossible stamp rejects its line, and not the whole log. The report lists the line, and its time is unknown.
 - A stamp from `--started` to `--downloaded` is from a set clock. One from the factory date to halfway to `--started` is from a reset clock. Any other is rejected, as is one that would make a piece longer than the log.
 - The factory date has to be more than twice the log's length, plus two days, before `--started`, so that the two kinds can't be confused.
-- A piece begins where the clock changes between set and reset, and where a reset clock goes back to, or repeats, a time on the factory date. A set clock's stamps are real times, so a reset between two of them that left no stamp of its own splits nothing.
+- A piece begins where the clock changes between set and reset, and where a reset clock goes back to, or repeats, a time on the factory date.
 - A reset clock's stamp may be a new clock's first if it's no more than two intervals after the factory date, plus one for each line just before it that gave no usable stamp. Exactly that far counts. Such a stamp also begins a piece if the line before it is rejected, if its own temperature is, or if it isn't at least half an interval after the stamp before.
 - Any other repeated stamp is rejected. Any other step back refuses the whole log, since either line could be the wrong one.
 - A time that ends its line, and could take another digit, as `07:4` could, is taken for torn and isn't read.
