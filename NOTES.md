@@ -1,8 +1,5 @@
 # Notes
 
-## Open questions
-- **Is rule 11 meant for set clocks too?** If a cut tears a line, and the staff set the clock again before it logs a usable stamp, the readings on both sides stay in one piece. Only a reset clock's stamps are split at a rejected line. A set clock's are real times, so none is misplaced, and the gap between them is unknown.
-
 ## Rules that must always hold
 1. Time without a reading is never counted as safely cold.
 2. Readings keep their order and their spacing within each piece.
@@ -14,7 +11,7 @@
 8. An alarm is `CERTAIN` only if readings past its limit stand for its whole length, unbroken.
 9. `--alarms` adds its two sections, and changes neither the rest of the report nor the exit code.
 10. `--hours` changes only the lengths and the tables' padding. Rules 1, 3 and 6 hold of the rounded figures too.
-11. Readings from both sides of a reset never share a piece if a rejected line is next to that reset, however it was torn. This assumes that the logger is first due to read within one interval of starting, inclusive, and then misses one reading at most.
+11. Readings from a reset clock never share a piece with readings from the other side of a reset, if a rejected line is next to that reset, however it was torn. This assumes that the logger is first due to read within one interval of starting, inclusive, and then misses one reading at most. Readings from a set clock may share a piece across a cut, since their stamps are real times.
 
 ## Other rules
 - A logger may miss any number of readings without leaving a line, except just after a reset. If the log could hide a whole run of the clock, hardly any check of the clock could be used. So rules 5 to 8 can't cover the resets that README.md lists under "What it can't see".

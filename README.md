@@ -113,7 +113,9 @@ A logger may miss any number of readings, and checks of its clock allow for that
 - A reset after which the stamps don't step back. It's still seen if it left a rejected line, or two stamps less than half an interval apart, so long as the logger was first due to read within one interval of starting, and then missed at most one reading without leaving a line. Otherwise two pieces are taken for one.
 - A clock that gave the log no whole reading, if it ran in it for more than an interval, plus one for each rejected line. A check of that clock may then be taken for another piece's.
 
-The bounds and the alarms' verdicts can be wrong in those cases. Nor does it allow for:
+The bounds and the alarms' verdicts can be wrong in those cases. Readings from a set clock may also share a piece across a cut, but that misplaces none of them, since their stamps are real times.
+
+The program doesn't allow for:
 - Clock drift.
 - Readings that are in the log twice. They can pass for a new piece, and be counted twice.
 - A warm or cold spell that falls wholly between two readings. A check that saw it can misplace a piece, or refuse the run.
@@ -138,7 +140,7 @@ The proofs take the options, the checks, the outages and the log's pieces as the
 
 ## What's only tested
 - The C code, against Stet's own calendar and a list of impossible stamps.
-- Reading the options and the files, which lines are rejected, and where the log is split. The line on either side of a reset is torn at every byte, and if it's rejected, no piece may span the reset.
+- Reading the options and the files, which lines are rejected, and where the log is split. The line on either side of a reset is torn at every byte, and if it's rejected, no reset piece may span the reset.
 - How narrow the bounds are: by order, against a list of every placement of small logs, and by written temperatures and clocks that were wrong, on examples and small generated pieces. Two checks of the clock have to give the same result in either order.
 - The timeline's rows, and writing numbers and times as text, under the right labels.
 - The rest of the alarms: each spell's exact ends and lengths, what was seen, `POSSIBLE` against `UNKNOWN`, spells that may go on beyond the log, and what's left off the list. These are compared with a slow model on generated histories, and the verdicts with what really happened. That the report shows those spells under their worst verdict, and that `--alarms` leaves the rest of it alone, are tested on examples.
