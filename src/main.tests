@@ -15,41 +15,20 @@ const log = """
 
 const usual = "log --started '2026-03-02 08:00' --downloaded '2026-03-02 14:00' --every 30m"
 
+// Runs the command once, on a new machine that has these files. It's here because only this file's
+// helpers can reach main.
+pub fn run_with_files(files: [(Str, [u8])], arguments: Str) -> CommandResult {
+  var outcome = CommandResult {}
+  scenarios.run(main, autostart: false, files: files, () => { outcome = run_command(arguments) })
+  outcome
+}
+
 fn with_tool(scene: fn()) {
   scenarios.run(main, autostart: false, files: [("log", log)], scene)
 }
 
 fn refusal(message: Str) -> CommandResult {
   CommandResult { exit_code: 2, stderr: "fridge-log: {message}\n" }
-}
-
-test "the whole report" with scenarios {
-  expected = """
-    Period reviewed: 2026-03-02 08:00 to 2026-03-02 14:00
-    Safe range: 2 to 8 C
-
-    Piece  Log lines  Clock   Lasts  Really began
-    1      2-4        set    60 min  2026-03-02 08:00
-    2      5-8        reset  90 min  2026-03-02 09:00 to 2026-03-02 12:30
-
-    Earliest start    Latest start                 Lasts  State         Basis
-    2026-03-02 08:00  2026-03-02 08:00            60 min  in range      piece 1, 4 to 5 C
-    2026-03-02 09:00  2026-03-02 09:00  0 min to 210 min  UNKNOWN       nothing logged
-    2026-03-02 09:00  2026-03-02 12:30            60 min  OUT OF RANGE  piece 2, 9 to 11 C
-    2026-03-02 10:00  2026-03-02 13:30            30 min  in range      piece 2, 5 to 6 C
-    2026-03-02 10:30  2026-03-02 14:00  0 min to 210 min  UNKNOWN       nothing logged
-
-    In range       90 min
-    Out of range   60 min
-    Unknown       210 min
-    Period        360 min
-
-    Time outside the range: at least 60 min, at most 270 min
-
-    """
-  with_tool(() => {
-    expect run_command(usual) == CommandResult { stdout: expected }
-  })
 }
 
 const readme: [u8] = embed "../README.md"
@@ -66,23 +45,6 @@ test "README.md shows what its example prints" with scenarios {
 
     in_hours = run_command("{command} --hours").stdout.lines().last_items(6).join("\n")
     expect readme.contains("```\n{in_hours}\n```")
-  })
-}
-
-test "the repaired readings keep their order and spacing" with scenarios {
-  expected = """
-    line,piece,logger_clock,earliest,latest,temperature
-    2,1,2026-03-02 08:00,2026-03-02 08:00,2026-03-02 08:00,4
-    3,1,2026-03-02 08:30,2026-03-02 08:30,2026-03-02 08:30,5
-    4,1,2026-03-02 09:00,2026-03-02 09:00,2026-03-02 09:00,5
-    5,2,2000-01-01 00:00,2026-03-02 09:00,2026-03-02 12:30,11
-    6,2,2000-01-01 00:30,2026-03-02 09:30,2026-03-02 13:00,9
-    7,2,2000-01-01 01:00,2026-03-02 10:00,2026-03-02 13:30,6
-    8,2,2000-01-01 01:30,2026-03-02 10:30,2026-03-02 14:00,5
-
-    """
-  with_tool(() => {
-    expect run_command("{usual} --readings") == CommandResult { stdout: expected }
   })
 }
 
@@ -161,25 +123,6 @@ test "a check at either end of the log may have seen a clock outside it" with sc
     write_file("checks", "time,temperature,logger_clock\n{check}\n")
     outcome = run_command("{usual} --every 1m --checks checks")
     expect outcome.exit_code == 0 and outcome.stdout.contains("checks line 2: clock not used")
-  })
-}
-
-test "a log with no readings leaves the whole period unknown" with scenarios {
-  with_tool(() => {
-    write_file("log", "time,temperature\n")
-    printed = run_command(usual).stdout
-    expect printed.contains("2026-03-02 08:00  360 min  UNKNOWN  nothing logged")
-    expect printed.contains("at least 0 min, at most 360 min")
-  })
-}
-
-test "the timeline leaves out what can't touch the period, and marks what may leave it"
-    with scenarios {
-  with_tool(() => {
-    printed = run_command("{usual} --from '2026-03-02 10:00'").stdout
-    expect not printed.contains("piece 1,")
-    expect printed.contains("piece 2, 9 to 11 C (may reach outside the period)\n")
-    expect printed.contains("piece 2, 5 to 6 C\n")
   })
 }
 
