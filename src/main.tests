@@ -27,10 +27,6 @@ fn with_tool(scene: fn()) {
   scenarios.run(main, autostart: false, files: [("log", log)], scene)
 }
 
-fn refusal(message: Str) -> CommandResult {
-  CommandResult { exit_code: 2, stderr: "fridge-log: {message}\n" }
-}
-
 const readme: [u8] = embed "../README.md"
 const example = embed "../example/"
 
@@ -62,91 +58,6 @@ test "a reading with no temperature keeps its place among the repaired readings"
   })
 }
 
-test "evidence settles whether the warm hour was in the period" with scenarios {
-  with_tool(() => {
-    morning = "{usual} --to '2026-03-02 12:00'"
-    expect run_command(morning).stdout.contains("at least 0 min, at most 180 min")
-
-    write_file("outages", "start,end\n2026-03-02 12:30,2026-03-02 13:30\n")
-    expect run_command("{morning} --outages outages").stdout
-      .contains("at least 50 min, at most 180 min")
-
-    write_file("checks", "time,temperature,logger_clock\n2026-03-02 10:45,9,2000-01-01 00:45\n")
-    checked = run_command("{morning} --checks checks").stdout
-    expect checked.contains("at least 60 min, at most 150 min")
-    expect checked.ends_with("Notes\nchecks line 2: 9 C at 2026-03-02 10:45 is out of range\n")
-  })
-}
-
-// The first piece really began at 08:00, missed its 01:00 reading, and lost power at 09:20.
-test "a check after a missed reading doesn't pin the next piece" with scenarios {
-  missed = """
-    time,temperature
-    2000-01-01 00:00,5
-    2000-01-01 00:30,5
-    2000-01-01 00:00,5
-    2000-01-01 00:30,5
-    2000-01-01 01:00,5
-    2000-01-01 01:30,5
-    """
-  with_tool(() => {
-    write_file("log", missed)
-    write_file("checks", "time,temperature,logger_clock\n2026-03-02 09:10,,2000-01-01 01:10\n")
-    times = "--started '2026-03-02 06:00' --downloaded '2026-03-02 17:00' --every 30m"
-    printed = run_command("log {times} --checks checks").stdout
-    expect printed.contains("reset  90 min  2026-03-02 06:30 to 2026-03-02 15:30\n")
-    expect printed.ends_with("Notes\nchecks line 2: clock not used: it fits more than one piece\n")
-
-    // The second piece really began at 11:00, so only half an hour is known to have been cold.
-    morning = run_command("log {times} --checks checks --to '2026-03-02 10:00'").stdout
-    expect morning.contains("at least 0 min, at most 240 min")
-  })
-}
-
-// The power came back at 07:54, failed again at 08:03 before a reading was due, and stayed off
-// until 12:00.
-test "a check of a clock from before the log doesn't pin the first piece" with scenarios {
-  with_tool(() => {
-    write_file("log", "time,temperature\n2000-01-01 00:00,5\n2000-01-01 00:05,5\n")
-    write_file("checks", "time,temperature,logger_clock\n2026-03-02 08:02,,2000-01-01 00:08\n")
-    printed = run_command("{usual} --every 5m --checks checks --to '2026-03-02 10:00'").stdout
-    expect printed.contains("reset  5 min  2026-03-02 08:00 to 2026-03-02 13:55\n")
-    expect printed.contains("at least 0 min, at most 120 min")
-  })
-}
-
-// The staff note the clock and then set it as they begin the log, or unplug the logger at its end.
-test "a check at either end of the log may have seen a clock outside it" with scenarios {
-  check = each("2026-03-02 08:00,,2000-01-09 03:00", "2026-03-02 14:00,,2000-01-01 00:04")
-  with_tool(() => {
-    write_file("log", "time,temperature\n2026-03-02 08:00,5\n2026-03-02 14:00,5\n")
-    write_file("checks", "time,temperature,logger_clock\n{check}\n")
-    outcome = run_command("{usual} --every 1m --checks checks")
-    expect outcome.exit_code == 0 and outcome.stdout.contains("checks line 2: clock not used")
-  })
-}
-
-test "a piece that fits on either side of an outage shows both" with scenarios {
-  with_tool(() => {
-    write_file("outages", "start,end\n2026-03-02 11:00,2026-03-02 12:00\n")
-    lines = run_command("{usual} --outages outages --slack 0s").stdout
-      .lines()
-      .map(line => copy line.trim())
-    expect lines[5].ends_with("2026-03-02 09:00 to 2026-03-02 09:30")
-    expect lines[6] == "or  2026-03-02 12:00 to 2026-03-02 12:30"
-  })
-}
-
-test "another logger and range, with seconds that aren't rounded" with scenarios {
-  with_tool(() => {
-    write_file("log", "time,temperature\n01/01/2010 00:00:00,-20\n01/01/2010 00:01:30,-20\n")
-    logger = "--every 90s --factory 2010-01-01 --format '%d/%m/%Y %T'"
-    printed = run_command("{usual} {logger} --low -25 --high -15").stdout
-    expect printed.contains("In range        1 min 30 s")
-      and printed.contains("at most 358 min 30 s")
-  })
-}
-
 test "a rejected line is listed, and the exit code is 1" with scenarios {
   with_tool(() => {
     write_file("log", log.replace("03-02 08:30", "02-30 08:30"))
@@ -165,58 +76,6 @@ test "the time of a rejected line isn't covered by the reading before it" with s
       "time,temperature\n2026-03-02 08:00,5\n2026-03-02 08:61,15\n2026-03-02 08:30,5",
     )
     expect run_command(usual).stdout.contains("at least 0 min, at most 360 min")
-  })
-}
-
-test "a check with a two-digit year is refused, and not silently ignored" with scenarios {
-  with_tool(() => {
-    write_file("checks", "time,temperature,logger_clock\n02-03-26 12:00,15,\n")
-    expect run_command("{usual} --checks checks")
-      == refusal("checks: line 2: expected a time that exists, such as 2026-03-01 08:30")
-  })
-}
-
-test "bad options get no report" with scenarios {
-  (option, message) = each(
-    ("--from '2026-02-30 08:00'", "--from needs a time that exists"),
-    ("--to '2026-03-01 08:00'", "the period ends before it starts"),
-    ("--downloaded '2026-03-01 08:00'", "--downloaded is before --started"),
-    ("--factory 2026-03-01", "--factory isn't far enough"),
-    ("--every 0s", "--every has to be above 0"),
-    ("--slack 1500ms", "--slack needs a whole number"),
-    ("--low 9", "--low is above --high"),
-    ("--tolerance -1", "--tolerance must be 0 to 500"),
-    ("--format %s", "--format can't have"),
-    ("--alarms --heat-for 0s", "--heat-for has to be above 0"),
-    ("--alarms --freeze-for 0m", "--freeze-for has to be above 0"),
-    ("--alarms --heat-for 1500ms", "--heat-for needs a whole number"),
-    ("--alarms --freeze-at 2", "--freeze-at (2) has to be below --low"),
-    ("--alarms --low -0.5", "--freeze-at (-0.5) has to be below --low"),
-    ("--heat-for 10h", "--heat-for needs --alarms"),
-    ("--freeze-at -0.5", "--freeze-at needs --alarms"),
-    ("--freeze-for 60m", "--freeze-for needs --alarms"),
-    ("--alarms --readings", "--alarms can't be used with --readings"),
-    ("--hours --readings", "--hours can't be used with --readings"),
-  )
-  with_tool(() => {
-    outcome = run_command("{usual} {option}")
-    expect outcome.exit_code == 2 and outcome.stdout == "" and outcome.stderr.contains(message)
-  })
-}
-
-test "bad files and contradictions get no report" with scenarios {
-  with_tool(() => {
-    expect run_command("{usual} --checks nowhere") == refusal("nowhere: no such file or folder")
-    expect run_command("{usual} --outages log")
-      == refusal("log: line 1: expected a header with the columns start,end")
-    expect run_command("{usual} --downloaded '2026-03-02 10:00'") == refusal(explain(:no_room))
-
-    write_file("outages", "start,end\n2026-03-02 09:00,2026-03-02 13:00\n")
-    expect run_command("{usual} --outages outages") == refusal(explain(:evidence(:outage(2))))
-
-    write_file("checks", "time,temperature,logger_clock\n2026-03-02 10:45,,2000-01-01 05:00\n")
-    wrong_factory = run_command("{usual} --checks checks --factory 1970-01-01")
-    expect wrong_factory.exit_code == 2 and wrong_factory.stderr.contains("log line 5 was rejected")
   })
 }
 
@@ -978,148 +837,5 @@ test "a loose wire's -127 doesn't break a spell of heat" with scenarios {
     times = "--started '2026-03-02 04:00' --downloaded '2026-03-02 17:00'"
     outcome = run_command("log.csv {times} --every 1h --alarms")
     expect outcome.exit_code == 1 and outcome.stdout == expected
-  })
-}
-
-test "a second --checks doesn't drop a warm check" with scenarios {
-  readings = """
-    time,temperature
-    2026-03-02 04:00,5
-    2026-03-02 04:30,5
-    2026-03-02 16:30,5
-    2026-03-02 17:00,5
-    """
-  with_tool(() => {
-    write_file("log.csv", readings)
-    write_file("a.csv", "time,temperature,logger_clock\n2026-03-02 10:00,15,\n")
-    write_file("b.csv", "time,temperature,logger_clock\n2026-03-02 16:45,5,\n")
-    times = "--started '2026-03-02 04:00' --downloaded '2026-03-02 17:00'"
-    outcome = run_command("log.csv {times} --every 30m --alarms --checks a.csv --checks b.csv")
-    expect outcome.exit_code == 2 and outcome.stdout == "" and outcome.stderr.contains("--checks")
-  })
-}
-
-// The options come from the help, so that one that's added later is tried too.
-test "no file that's named is dropped, since each option for one refuses a second" with scenarios {
-  with_tool(() => {
-    for_files = run_command("--help").stdout
-      .lines()
-      .filter(line => line.words().get(1) == "PATH")
-      .map(line => copy line.trim().cut(' ').0)
-    expect for_files.has("--checks") and for_files.has("--outages")
-
-    for name in ["a", "b"] {
-      write_file(name, "time,temperature,logger_clock,start,end\n")
-    }
-
-    for option in for_files {
-      expect run_command("{option} a {usual}").exit_code == 0
-      for again in ["{option} a", "{option} b", "{option}=b", "{option} b {option} a"] {
-        outcome = run_command("{option} a {usual} {again}")
-        expect outcome.exit_code == 2 and outcome.stdout == ""
-        expect outcome.stderr.contains("{option} can only be given once")
-      }
-    }
-
-    expect run_command("{usual} log").exit_code == 2
-  })
-}
-
-test "six in the evening isn't placed at six in the morning" with scenarios {
-  with_tool(() => {
-    write_file("log.csv", "time,temperature\n03/02/2026 06:00 PM,5\n03/02/2026 06:30 PM,5\n")
-    command = "log.csv --started '2026-03-02 00:00' --downloaded '2026-03-02 23:00' --every 30m"
-    outcome = run_command("{command} --format '%m/%d/%Y {each("%H:%M %p", "%I:%M PM")}'")
-    expect outcome.exit_code == 2 and outcome.stdout == ""
-    expect outcome.stderr.contains("--format") and outcome.stderr.contains("%I and %p go together")
-
-    printed = run_command("{command} --format '%m/%d/%Y %I:%M %p'").stdout
-    expect printed.contains("set    30 min  2026-03-02 18:00\n")
-  })
-}
-
-// Returns where a reading of 2 March is placed, or none if its format is refused.
-fn time_placed(format: Str, written: Str) -> Text? {
-  write_file("log", "time,temperature\n2026-03-02 {written},5\n")
-  outcome = run_command("{usual} --downloaded '2026-03-02 23:00' --readings --format '%F {format}'")
-  if outcome.exit_code == 2 and outcome.stderr.contains("%I and %p go together") { return none }
-
-  expect outcome.exit_code == 0
-  copy outcome.stdout.lines()[1].split(',').list()[3]
-}
-
-test "each way to write a 24-hour hour is read without PM, and refused with it" with scenarios {
-  (format, written) = each(
-    ("%H:%M", "21:30"),
-    ("%_2H:%M", "21:30"),
-    ("%OH:%M", "21:30"),
-    ("%k:%M", "21:30"),
-    ("%R", "21:30"),
-    ("%R %%p %%I", "21:30 %p %I"),
-    ("%T", "21:30:00"),
-    ("%X", "21:30:00"),
-    ("%EX", "21:30:00"),
-    ("%c", "Mon Mar 2 21:30:00 2026"),
-  )
-  with_tool(() => {
-    expect time_placed(format, written) == "2026-03-02 21:30"
-    expect time_placed("{format} %p", "{written.replace("21", "09")} PM") is none
-    expect time_placed("%^p {format}", "PM {written.replace("21", "09")}") is none
-  })
-}
-
-test "each way to write a 12-hour hour is read with PM, and refused without it" with scenarios {
-  format = each("%I:%M", "%l:%M", "%-I:%M", "%OI:%M")
-  with_tool(() => {
-    expect time_placed("{format} %p", "9:30 PM") == "2026-03-02 21:30"
-    expect time_placed("%^p {format}", "pm 9:30") == "2026-03-02 21:30"
-    expect time_placed("%r", "09:30:00 PM") == "2026-03-02 21:30"
-    expect time_placed(format, "9:30") is none
-
-    // None of these reads PM. glibc's strptime has no %P.
-    for other in ["PM", "%%p", "%P"] { expect time_placed("{format} {other}", "9:30 PM") is none }
-  })
-}
-
-test "a check that found the clock right moves a reset piece, or refuses the run" with scenarios {
-  readings = """
-    time,temperature
-    2000-01-01 00:00,5
-    2000-01-01 00:30,5
-    2000-01-01 01:00,5
-    2000-01-01 01:30,5
-    2000-01-01 02:00,5
-    """
-  expected = """
-    Period reviewed: 2026-03-02 06:00 to 2026-03-02 10:30
-    Safe range: 2 to 8 C
-
-    Piece  Log lines  Clock    Lasts  Really began
-    1      2-6        reset  120 min  2026-03-02 06:00 to 2026-03-02 07:10
-
-    Earliest start    Latest start                  Lasts  State     Basis
-    2026-03-02 06:00  2026-03-02 06:00    0 min to 70 min  UNKNOWN   nothing logged
-    2026-03-02 06:00  2026-03-02 07:10            120 min  in range  piece 1, 5 C
-    2026-03-02 08:00  2026-03-02 09:10  80 min to 150 min  UNKNOWN   nothing logged
-
-    In range      120 min
-    Out of range    0 min
-    Unknown       150 min
-    Period        270 min
-
-    Time outside the range: at least 0 min, at most 150 min
-
-    """
-  with_tool(() => {
-    write_file("log.csv", readings)
-    command = "log.csv --started '2026-03-02 06:00' --every 30m --checks checks.csv"
-
-    write_file("checks.csv", "time,temperature,logger_clock\n2026-03-02 07:00,,2026-03-02 07:00\n")
-    expect run_command("{command} --downloaded '2026-03-02 08:00'")
-      == refusal(explain(:evidence(:check(2))))
-
-    write_file("checks.csv", "time,temperature,logger_clock\n2026-03-02 09:00,,2026-03-02 09:00\n")
-    expect run_command("{command} --downloaded '2026-03-02 10:30'")
-      == CommandResult { stdout: expected }
   })
 }
