@@ -51,3 +51,12 @@ pub fn Case.run(self, options: Str = "") -> CommandResult {
 pub fn refusal(message: Str) -> CommandResult {
   CommandResult { exit_code: 2, stderr: "fridge-log: {message}\n" }
 }
+
+// How a run ends if it prints `output` but rejects some of the log, such as "2 lines".
+pub fn with_rejected(lines: Str, output: Str) -> CommandResult {
+  CommandResult {
+    exit_code: 1,
+    stdout: output,
+    stderr: "fridge-log: rejected {lines} of the log\n",
+  }
+}
