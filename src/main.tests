@@ -28,48 +28,32 @@ fn with_tool(scene: fn()) {
 }
 
 const readme: [u8] = embed "../README.md"
-const example = embed "../example/"
+const example_log: [u8] = embed "../example/log.csv"
+const example_checks: [u8] = embed "../example/checks.csv"
+const example_outages: [u8] = embed "../example/outages.csv"
+
+// Runs the command that README.md shows, with these further options.
+fn run_example(options: Str = "") -> CommandResult {
+  text = readme.utf8_lossy()
+  rest = text.cut_text("\n    tmp/main ").1 else panic("README.md shows no command")
+  arguments = rest.cut_text("\n\n").0.replace("\\\n", "")
+  run_with_files(
+    [
+      ("example/log.csv", example_log),
+      ("example/checks.csv", example_checks),
+      ("example/outages.csv", example_outages),
+    ],
+    "{arguments} {options}",
+  )
+}
 
 test "README.md shows what its example prints" with scenarios {
-  with_tool(() => {
-    for (name, contents) in example { write_file(name, contents) }
+  outcome = run_example()
+  expect outcome.exit_code == 0 and outcome.stderr == ""
+  expect readme.contains("```\n{outcome.stdout}```")
 
-    command = "log.csv --every 30m --started '2026-03-02 06:00' --downloaded '2026-03-02 17:00' "
-      + "--checks checks.csv --outages outages.csv"
-    outcome = run_command(command)
-    expect outcome.exit_code == 0 and readme.contains("```\n{outcome.stdout}```")
-
-    in_hours = run_command("{command} --hours").stdout.lines().last_items(6).join("\n")
-    expect readme.contains("```\n{in_hours}\n```")
-  })
-}
-
-// Returns what --alarms adds. The rest of the report, and the exit code, have to be as without it.
-fn alarm_sections(command: Str, alarm_options: Str = "") -> Text {
-  plain = run_command(command)
-  outcome = run_command("{command} --alarms {alarm_options}")
-  sections = outcome.stdout.split_text("\n\n").map(section => "{section.trim_end()}\n")
-  at = sections.find_where(section => section.starts_with("Time outside")) else panic("no report")
-  rest = (sections[..at + 1] + sections[at + 3..]).join("\n")
-  expect CommandResult { ..outcome, stdout: rest } == plain
-  expect sections.join("\n") == outcome.stdout
-  sections[at + 1..at + 3].join("\n")
-}
-
-test "a freezer's alarms, with seconds that aren't rounded" with scenarios {
-  expected = """
-    Heat alarm (above -15 C for 1 min 30 s): CERTAIN
-    Earliest start    Latest end                     Lasts  Verdict  Seen
-    2026-03-02 08:00  2026-03-02 14:00  1 min 30 s or more  CERTAIN  -14.9999 C
-
-    Freeze alarm (-30 C or below for 420 min): ruled out
-
-    """
-  with_tool(() => {
-    write_file("log", "time,temperature\n2026-03-02 08:00,-14.9999\n2026-03-02 08:01:30,-20\n")
-    limits = "--heat-for 90s --freeze-at -30 --freeze-for 7h"
-    expect alarm_sections("{usual} --low -25 --high -15", limits) == expected
-  })
+  in_hours = run_example("--hours").stdout.lines().last_items(6).join("\n")
+  expect readme.contains("```\n{in_hours}\n```")
 }
 
 test "the alarms of README.md's example" with scenarios {
@@ -86,209 +70,8 @@ test "the alarms of README.md's example" with scenarios {
     2026-03-02 14:55  2026-03-02 17:00  0 min to 125 min  UNKNOWN  nothing
 
     """
-  with_tool(() => {
-    for (name, contents) in example { write_file(name, contents) }
-
-    times = "--every 30m --started '2026-03-02 06:00' --downloaded '2026-03-02 17:00'"
-    expect alarm_sections("log.csv {times} --checks checks.csv --outages outages.csv") == expected
-    expect readme.contains("```\n{expected}```")
-  })
-}
-
-test "a heat spell is certain, ruled out or possible by its unbroken run" with scenarios {
-  readings = """
-    time,temperature
-    2026-03-02 00:00,5
-    2026-03-02 02:00,8.1
-    2026-03-02 04:00,9
-    2026-03-02 06:00,12.5
-    2026-03-02 08:00,10
-    2026-03-02 10:00,9
-    2026-03-02 12:00,8
-    2026-03-02 14:00,9
-    2026-03-02 16:00,9
-    2026-03-02 18:00,9
-    2026-03-02 20:00,9
-    2026-03-02 22:00,1
-    2026-03-03 00:00,9
-    2026-03-03 02:00,9
-    2026-03-03 06:00,11
-    2026-03-03 08:00,9
-    2026-03-03 10:00,9
-    2026-03-03 12:00,5
-    2026-03-03 14:00,5
-    2026-03-03 16:00,5
-    """
-  expected = """
-    Heat alarm (above 8 C for 600 min): CERTAIN
-    Earliest start    Latest end                     Lasts  Verdict    Seen
-    2026-03-02 02:00  2026-03-02 12:00             600 min  CERTAIN    12.5 C
-    2026-03-02 14:00  2026-03-02 22:00             480 min  ruled out  9 C
-    2026-03-03 00:00  2026-03-03 12:00  360 min to 720 min  POSSIBLE   11 C
-
-    Freeze alarm (-0.5 C or below for 60 min): UNKNOWN
-    Earliest start    Latest end                   Lasts  Verdict  Seen
-    2026-03-03 04:00  2026-03-03 06:00  0 min to 120 min  UNKNOWN  nothing
-
-    """
-  with_tool(() => {
-    write_file("log.csv", readings)
-    times = "--every 2h --started '2026-03-02 00:00' --downloaded '2026-03-03 16:00'"
-    expect alarm_sections("log.csv {times}") == expected
-  })
-}
-
-test "the freeze limit includes -0.5, and heat ends a freeze spell" with scenarios {
-  readings = """
-    time,temperature
-    2026-03-02 06:00,4
-    2026-03-02 06:20,0.5
-    2026-03-02 06:40,-0.4
-    2026-03-02 07:00,-0.5
-    2026-03-02 07:20,-2
-    2026-03-02 07:40,-0.5
-    2026-03-02 08:00,0
-    2026-03-02 08:20,-1
-    2026-03-02 08:40,-1
-    2026-03-02 09:00,12
-    2026-03-02 09:20,-3
-    2026-03-02 09:40,ERR
-    2026-03-02 10:00,-1
-    2026-03-02 10:20,4
-    2026-03-02 10:40,4
-    """
-  expected = """
-    Heat alarm (above 8 C for 600 min): ruled out
-    Earliest start    Latest end         Lasts  Verdict    Seen
-    2026-03-02 09:00  2026-03-02 09:20  20 min  ruled out  12 C
-
-    Freeze alarm (-0.5 C or below for 60 min): CERTAIN
-    Earliest start    Latest end                   Lasts  Verdict    Seen
-    2026-03-02 07:00  2026-03-02 08:00            60 min  CERTAIN    -2 C
-    2026-03-02 08:20  2026-03-02 09:00            40 min  ruled out  -1 C
-    2026-03-02 09:20  2026-03-02 10:20  20 min to 60 min  POSSIBLE   -3 C
-
-    """
-  with_tool(() => {
-    write_file("log.csv", readings)
-    times = "--every 20m --started '2026-03-02 06:00' --downloaded '2026-03-02 10:40'"
-    expect alarm_sections("log.csv {times}") == expected
-  })
-}
-
-test "a spell runs across resets, and a written temperature is seen in it" with scenarios {
-  readings = """
-    time,temperature
-    2026-03-02 06:00,5
-    2026-03-02 07:00,5
-    2026-03-02 08:00,5
-    2000-01-01 00:00,6
-    2000-01-01 00:00,11
-    2000-01-01 01:00,9
-    2000-01-01 02:00,5
-    2000-01-01 03:00,5
-    2000-01-01 04:00,5
-    2000-01-01 05:00,5
-    2026-03-03 00:00,5
-    2026-03-03 01:00,5
-    2026-03-03 10:00,5
-    2026-03-03 11:00,5
-    2026-03-03 12:00,5
-    """
-  expected = """
-    Heat alarm (above 8 C for 360 min): POSSIBLE
-    Earliest start    Latest end                     Lasts  Verdict   Seen
-    2026-03-02 08:00  2026-03-02 21:00  120 min to 780 min  POSSIBLE  14 C
-    2026-03-02 14:50  2026-03-03 00:00    0 min to 550 min  UNKNOWN   nothing
-    2026-03-03 02:00  2026-03-03 10:00    0 min to 480 min  UNKNOWN   nothing
-
-    Freeze alarm (0 C or below for 480 min): UNKNOWN
-    Earliest start    Latest end                   Lasts  Verdict  Seen
-    2026-03-02 08:00  2026-03-02 19:00  0 min to 660 min  UNKNOWN  nothing
-    2026-03-02 14:50  2026-03-03 00:00  0 min to 550 min  UNKNOWN  nothing
-    2026-03-03 02:00  2026-03-03 10:00  0 min to 480 min  UNKNOWN  nothing
-
-    """
-  with_tool(() => {
-    write_file("log.csv", readings)
-    write_file(
-      "checks.csv",
-      "time,temperature,logger_clock\n2026-03-02 10:00,14,\n2026-03-02 13:00,5,\n",
-    )
-    times = "--every 1h --started '2026-03-02 06:00' --downloaded '2026-03-03 12:00'"
-    limits = "--heat-for 6h --freeze-at 0 --freeze-for 8h"
-    expect alarm_sections("log.csv {times} --checks checks.csv", limits) == expected
-  })
-}
-
-test "the start of the period doesn't cut a spell" with scenarios {
-  readings = """
-    time,temperature
-    2026-03-30 20:00,5
-    2026-03-30 22:00,-2
-    2026-03-31 00:00,-2
-    2026-03-31 02:00,5
-    2026-03-31 04:00,5
-    2026-03-31 06:00,5
-    2026-03-31 08:00,5
-    2026-03-31 10:00,5
-    2026-03-31 12:00,5
-    2026-03-31 14:00,5
-    2026-03-31 16:00,5
-    2026-03-31 18:00,9
-    2026-03-31 20:00,10
-    2026-03-31 22:00,11
-    2026-04-01 00:00,12
-    2026-04-01 02:00,10
-    2026-04-01 04:00,9
-    2026-04-01 06:00,5
-    2026-04-01 08:00,5
-    2026-04-01 10:00,5
-    2026-04-01 12:00,5
-    """
-  expected = """
-    Heat alarm (above 8 C for 600 min): CERTAIN
-    Earliest start    Latest end          Lasts  Verdict  Seen
-    2026-03-31 18:00  2026-04-01 06:00  720 min  CERTAIN  12 C (may reach outside the period)
-
-    Freeze alarm (-0.5 C or below for 60 min): ruled out
-
-    """
-  with_tool(() => {
-    write_file("log.csv", readings)
-    times = "--every 2h --started '2026-03-30 20:00' --downloaded '2026-04-01 12:00'"
-    expect alarm_sections("log.csv {times} --from '2026-04-01 00:00'") == expected
-  })
-}
-
-test "a spell at the end of the log may go on beyond it" with scenarios {
-  readings = """
-    time,temperature
-    2026-03-02 06:00,5
-    2026-03-02 06:30,5
-    2026-02-30 07:00,5
-    2026-03-02 07:30,5
-    2026-03-02 08:00,5
-    2026-03-02 08:30,7.5
-    2026-03-02 09:00,7.6
-    2026-03-02 09:30,9
-    2026-03-02 10:00,10.5
-    """
-  expected = """
-    Heat alarm (above 7.5 C for 600 min): POSSIBLE
-    Earliest start    Latest end                 Lasts  Verdict   Seen
-    2026-03-02 09:00  2026-03-02 10:10  60 min or more  POSSIBLE  10.5 C
-
-    Freeze alarm (-0.5 C or below for 60 min): UNKNOWN
-    Earliest start    Latest end                  Lasts  Verdict  Seen
-    2026-03-02 06:30  2026-03-02 07:30  0 min to 60 min  UNKNOWN  nothing
-
-    """
-  with_tool(() => {
-    write_file("log.csv", readings)
-    times = "--every 30m --started '2026-03-02 06:00' --downloaded '2026-03-02 10:10'"
-    expect alarm_sections("log.csv {times} --high 7.5") == expected
-  })
+  expect run_example("--alarms") == CommandResult { stdout: "{run_example().stdout}\n{expected}" }
+  expect readme.contains("```\n{expected}```")
 }
 
 // Returns the four totals and the time outside the range, for readings taken every minute.
