@@ -142,3 +142,129 @@ test "contradictions get no report" with scenarios {
   wrong_factory = checked.run("--factory 1970-01-01")
   expect wrong_factory.exit_code == 2 and wrong_factory.stderr.contains("log line 5 was rejected")
 }
+
+test "a written temperature only moves a piece if it's off by more than --tolerance"
+    with scenarios {
+  readings = """
+    time,temperature
+    2000-01-01 00:00,5
+    2000-01-01 00:30,5
+    2000-01-01 01:00,5
+    2000-01-01 01:30,5
+    2000-01-01 02:00,5
+    """
+  expected = """
+    Period reviewed: 2026-03-02 06:00 to 2026-03-02 10:00
+    Safe range: 2 to 8 C
+
+    Piece  Log lines  Clock    Lasts  Really began
+    1      2-6        reset  120 min  2026-03-02 07:20 to 2026-03-02 08:00
+
+    Earliest start    Latest start                  Lasts  State     Basis
+    2026-03-02 06:00  2026-03-02 06:00  80 min to 120 min  UNKNOWN   nothing logged
+    2026-03-02 07:20  2026-03-02 08:00            120 min  in range  piece 1, 5 C
+    2026-03-02 09:20  2026-03-02 10:00    0 min to 40 min  UNKNOWN   nothing logged
+
+    In range      120 min
+    Out of range    0 min
+    Unknown       120 min
+    Period        240 min
+
+    Time outside the range: at least 0 min, at most 120 min
+
+    """
+  case = Case {
+    log: readings,
+    started: "2026-03-02 06:00",
+    downloaded: "2026-03-02 10:00",
+    interval: "30m",
+    checks: ["2026-03-02 07:30,6.5,", "2026-03-02 08:45,6,"],
+  }
+
+  expect case.run("--tolerance 1") == CommandResult { stdout: expected }
+}
+
+test "evidence that disagrees with a set clock, or can't be used, gets a note" with scenarios {
+  readings = """
+    time,temperature
+    2026-03-02 06:00,5
+    2026-03-02 06:30,5
+    2026-03-02 07:00,5
+    2000-01-01 00:00,5
+    2000-01-01 00:30,5
+    2000-01-01 01:00,5
+    2000-01-01 00:00,5
+    2000-01-01 00:30,5
+    2000-01-01 01:00,5
+    """
+  expected = """
+    Period reviewed: 2026-03-02 06:00 to 2026-03-02 18:00
+    Safe range: 2 to 8 C
+
+    Piece  Log lines  Clock   Lasts  Really began
+    1      2-4        set    60 min  2026-03-02 06:00
+    2      5-7        reset  60 min  2026-03-02 07:00 to 2026-03-02 16:00
+    3      8-10       reset  60 min  2026-03-02 08:00 to 2026-03-02 17:00
+
+    Earliest start    Latest start                 Lasts  State     Basis
+    2026-03-02 06:00  2026-03-02 06:00            60 min  in range  piece 1, 5 C
+    2026-03-02 07:00  2026-03-02 07:00  0 min to 540 min  UNKNOWN   nothing logged
+    2026-03-02 07:00  2026-03-02 16:00            60 min  in range  piece 2, 5 C
+    2026-03-02 08:00  2026-03-02 17:00  0 min to 540 min  UNKNOWN   nothing logged
+    2026-03-02 08:00  2026-03-02 17:00            60 min  in range  piece 3, 5 C
+    2026-03-02 09:00  2026-03-02 18:00  0 min to 540 min  UNKNOWN   nothing logged
+
+    In range      180 min
+    Out of range    0 min
+    Unknown       540 min
+    Period        720 min
+
+    Time outside the range: at least 0 min, at most 540 min
+
+    Notes
+    outages line 2: disagrees with piece 1, whose clock was set
+    checks line 3: disagrees with piece 1, whose clock was set
+    checks line 2: clock not used: it may have been reset or set before the log's first reading
+    checks line 5: clock not used: the power may have failed again before any reading
+    checks line 4: clock not used: it fits more than one piece
+    checks line 6: clock not used: the log has no reading near it
+    checks line 3: 12 C at 2026-03-02 06:30 is out of range
+
+    """
+  case = Case {
+    log: readings,
+    started: "2026-03-02 06:00",
+    downloaded: "2026-03-02 18:00",
+    interval: "30m",
+    checks: [
+      "2026-03-02 06:05,,2000-01-09 03:00",
+      "2026-03-02 06:30,12,",
+      "2026-03-02 12:00,,2000-01-01 00:45",
+      "2026-03-02 13:00,,2000-01-01 00:20",
+      "2026-03-02 17:30,,2000-01-01 09:00",
+    ],
+    outages: ["2026-03-02 06:15,2026-03-02 06:50"],
+  }
+
+  expect case.run() == CommandResult { stdout: expected }
+}
+
+test "if a wrong clock and a right one clash, the wrong one is named" with scenarios {
+  readings = """
+    time,temperature
+    2000-01-01 00:00,5
+    2000-01-01 00:30,5
+    2000-01-01 01:00,5
+    2000-01-01 01:30,5
+    2000-01-01 02:00,5
+    """
+  case = Case {
+    log: readings,
+    started: "2026-03-02 06:00",
+    downloaded: "2026-03-02 12:00",
+    interval: "30m",
+    checks: ["2026-03-02 09:00,,2000-01-01 01:00", "2026-03-02 09:05,,2026-03-02 09:05"],
+  }
+
+  expect case.run() == contradiction("checks line 2")
+}

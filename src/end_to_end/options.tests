@@ -1,5 +1,5 @@
 // The options, and the files that they name.
-import server/scenarios
+import server/scenarios { CommandResult }
 import ../main { run_with_files }
 import ./cases { Case, refusal, usual }
 
@@ -8,6 +8,49 @@ test "another logger and range, with seconds that aren't rounded" with scenarios
   case = Case { ..usual, log, interval: "90s" }
   printed = case.run("--factory 2010-01-01 --format '%d/%m/%Y %T' --low -25 --high -15").stdout
   expect printed.contains("In range        1 min 30 s") and printed.contains("at most 358 min 30 s")
+}
+
+test "a freezer's log with a 12-hour clock, another column and CRLF line ends" with scenarios {
+  readings = """
+    n,time,temperature
+    1,02/03/2026 11:58:30 AM,-20
+    2,02/03/2026 12:00:00 PM,-15
+    3,02/03/2026 12:01:30 PM,-15
+    4,01/01/2010 12:00:00 AM,-9.5
+    5,01/01/2010 12:01:30 AM,-14
+    """
+  expected = """
+    Period reviewed: 2026-03-02 11:57 to 2026-03-02 12:15
+    Safe range: -25 to -15 C
+
+    Piece  Log lines  Clock       Lasts  Really began
+    1      2-4        set         3 min  2026-03-02 11:58:30
+    2      5-6        reset  1 min 30 s  2026-03-02 12:01:30 to 2026-03-02 12:13:30
+
+    Earliest start       Latest start                   Lasts  State         Basis
+    2026-03-02 11:57     2026-03-02 11:57          1 min 30 s  UNKNOWN       nothing logged
+    2026-03-02 11:58:30  2026-03-02 11:58:30            3 min  in range      piece 1, -20 to -15 C
+    2026-03-02 12:01:30  2026-03-02 12:01:30  0 min to 12 min  UNKNOWN       nothing logged
+    2026-03-02 12:01:30  2026-03-02 12:13:30       1 min 30 s  OUT OF RANGE  piece 2, -14 to -9.5 C
+    2026-03-02 12:03     2026-03-02 12:15     0 min to 12 min  UNKNOWN       nothing logged
+
+    In range            3 min
+    Out of range   1 min 30 s
+    Unknown       13 min 30 s
+    Period             18 min
+
+    Time outside the range: at least 1 min 30 s, at most 15 min
+
+    """
+  case = Case {
+    log: "{readings}\n".replace("\n", "\r\n"),
+    started: "2026-03-02 11:57",
+    downloaded: "2026-03-02 12:15",
+    interval: "90s",
+  }
+
+  expect case.run("--format '%d/%m/%Y %I:%M:%S %p' --factory 2010-01-01 --low -25 --high -15")
+    == CommandResult { stdout: expected }
 }
 
 fn expect_refused(case: Case, options: Str, message: Str) {
@@ -152,4 +195,21 @@ test "each way to write a 12-hour hour is read with PM, and refused without it" 
 
   // None of these reads PM. glibc's strptime has no %P.
   for other in ["PM", "%%p", "%P"] { expect time_placed("{format} {other}", "9:30 PM") is none }
+}
+
+test "a format with a time zone is refused" with scenarios {
+  readings = """
+    time,temperature
+    2026-03-02 06:00 +0300,5
+    2026-03-02 06:30 +0300,5
+    """
+  case = Case {
+    log: readings,
+    started: "2026-03-02 06:00",
+    downloaded: "2026-03-02 08:00",
+    interval: "30m",
+  }
+
+  expect case.run("--format '%F %R %z'")
+    == refusal("--format can't have %z, %Z or %s, since all times are the clinic's own")
 }

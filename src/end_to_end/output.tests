@@ -1,6 +1,6 @@
 // The report, and the readings that --readings prints in its place.
 import server/scenarios { CommandResult }
-import ./cases { Case, usual }
+import ./cases { Case, usual, with_rejected }
 
 test "the whole report" with scenarios {
   expected = """
@@ -56,4 +56,38 @@ test "the repaired readings keep their order and spacing" with scenarios {
 
     """
   expect usual.run("--readings") == CommandResult { stdout: expected }
+}
+
+test "the repaired readings follow an outage, and leave the probe's error code empty"
+    with scenarios {
+  readings = """
+    time,temperature
+    2026-03-02 06:00,4.50
+    2026-03-02 06:30,5
+    2000-01-01 00:00,11.25
+    2000-01-01 00:30,9
+    2000-01-01 01:00,6
+    2000-01-01 01:30,-127
+    2000-01-01 02:00,5
+    """
+  expected = """
+    line,piece,logger_clock,earliest,latest,temperature
+    2,1,2026-03-02 06:00,2026-03-02 06:00,2026-03-02 06:00,4.5
+    3,1,2026-03-02 06:30,2026-03-02 06:30,2026-03-02 06:30,5
+    4,2,2000-01-01 00:00,2026-03-02 08:50,2026-03-02 10:00,11.25
+    5,2,2000-01-01 00:30,2026-03-02 09:20,2026-03-02 10:30,9
+    6,2,2000-01-01 01:00,2026-03-02 09:50,2026-03-02 11:00,6
+    7,2,2000-01-01 01:30,2026-03-02 10:20,2026-03-02 11:30,
+    8,2,2000-01-01 02:00,2026-03-02 10:50,2026-03-02 12:00,5
+
+    """
+  case = Case {
+    log: readings,
+    started: "2026-03-02 06:00",
+    downloaded: "2026-03-02 12:00",
+    interval: "30m",
+    outages: ["2026-03-02 06:45,2026-03-02 09:00"],
+  }
+
+  expect case.run("--readings") == with_rejected("1 line", expected)
 }

@@ -1,6 +1,6 @@
 // Lines of the log that are torn or can't be true.
 import server/scenarios
-import ./cases { Case, usual, with_rejected }
+import ./cases { Case, refusal, usual, with_rejected }
 
 test "a rejected line is listed, and the exit code is 1" with scenarios {
   outcome = Case { ..usual, log: usual.log.replace("03-02 08:30", "02-30 08:30") }.run()
@@ -241,4 +241,71 @@ test "a loose wire's -127 doesn't break a spell of heat" with scenarios {
   }
 
   expect case.run("--alarms") == with_rejected("2 lines", expected)
+}
+
+test "a repeated stamp, or one that the clock can't have shown, is rejected" with scenarios {
+  readings = """
+    time,temperature
+    2026-03-02 06:00,5
+    2026-03-02 06:30,5
+    2026-03-02 06:30,15
+    2026-03-02 07:00,6
+    2026-03-02 07:30,6
+    2031-03-02 07:45,6
+    2026-03-02 08:00,9
+    2026-03-02 08:30,9
+    """
+  expected = """
+    Period reviewed: 2026-03-02 06:00 to 2026-03-02 08:30
+    Safe range: 2 to 8 C
+
+    Piece  Log lines  Clock    Lasts  Really began
+    1      2-9        set    150 min  2026-03-02 06:00
+
+    Earliest start    Latest start       Lasts  State         Basis
+    2026-03-02 06:00  2026-03-02 06:00  30 min  in range      piece 1, 5 C
+    2026-03-02 06:30  2026-03-02 06:30  30 min  UNKNOWN       piece 1, no reading
+    2026-03-02 07:00  2026-03-02 07:00  30 min  in range      piece 1, 6 C
+    2026-03-02 07:30  2026-03-02 07:30  30 min  UNKNOWN       piece 1, no reading
+    2026-03-02 08:00  2026-03-02 08:00  30 min  OUT OF RANGE  piece 1, 9 C
+
+    In range       60 min
+    Out of range   30 min
+    Unknown        60 min
+    Period        150 min
+
+    Time outside the range: at least 30 min, at most 90 min
+
+    Rejected
+    log line 4: the stamp repeats the one before
+    log line 7: the clock can't have shown this, given --factory, --started and --downloaded
+
+    """
+  case = Case {
+    log: readings,
+    started: "2026-03-02 06:00",
+    downloaded: "2026-03-02 08:30",
+    interval: "30m",
+  }
+
+  expect case.run() == with_rejected("2 lines", expected)
+}
+
+test "a step back that isn't a reset refuses the whole log" with scenarios {
+  readings = """
+    time,temperature
+    2026-03-02 06:00,5
+    2026-03-02 07:00,5
+    2026-03-02 06:30,5
+    2026-03-02 07:30,5
+    """
+  case = Case {
+    log: readings,
+    started: "2026-03-02 06:00",
+    downloaded: "2026-03-02 08:00",
+    interval: "30m",
+  }
+
+  expect case.run()
+    == refusal("log.csv: line 4: the clock goes back, but not to its factory date (see --factory)")
 }
