@@ -18,11 +18,11 @@ const slack = 3
 
 pub type Minutes = Int where 1 <= it <= 90
 pub type WatchError = Int where -slack <= it <= slack
-pub type Degrees = Int where 0 <= it <= 14
+pub type WholeDegrees = Int where 0 <= it <= 14
 pub type Misses = Int where 1 <= it <= 5
 pub type Delay = Int where 0 <= it <= 4
 
-// What happens at the end of a spell.
+// What happens at the end of an episode.
 pub type Event =
   | cut(length: Minutes, is_written: Bool)
   | check_clock
@@ -32,9 +32,10 @@ pub type Event =
   | spoil_next_temperature
   | miss(readings: Misses)  // These leave no line at all.
 
-pub data Spell {
+// The logger runs for `length` minutes with the fridge at `degrees`, and then `event` happens.
+pub data Episode {
   length: Minutes,
-  degrees: Degrees,
+  degrees: WholeDegrees,
   event: Event,
   error: WatchError,
   delay: Delay = 0,  // from the end of a cut until the first reading is due
@@ -120,28 +121,29 @@ fn Clinic.run_a_minute(edit self, degrees: Int) {
   @shown += 60
 }
 
-pub fn Clinic.live(edit self, spell: Spell) {
-  for _ in 0..spell.length { @run_a_minute(spell.degrees) }
+pub fn Clinic.live(edit self, episode: Episode) {
+  for _ in 0..episode.length { @run_a_minute(episode.degrees) }
 
   now = @fridge.size
-  written = stamps.show(real(now + spell.error))
-  match spell.event {
+  written = stamps.show(real(now + episode.error))
+  match episode.event {
     :cut(length, is_written) => {
-      end = stamps.show(real(now + length + spell.error))
+      end = stamps.show(real(now + length + episode.error))
       if is_written { @outage_sheet.add("{written},{end}\n") }
 
       // As the README assumes, the last reading holds until the next is due.
       held = min(length, (-@uptime).floor_mod(interval))
       @fridge.grow_by(held, @fridge[now - 1])
-      @fridge.grow_by(length - held, spell.degrees + length / 10)
+      @fridge.grow_by(length - held, episode.degrees + length / 10)
       @stop_clock()
-      (@shown, @uptime, @restart) = (factory, -spell.delay, Restart { is_late: spell.delay > 0 })
+      (@shown, @uptime, @restart) =
+        (factory, -episode.delay, Restart { is_late: episode.delay > 0 })
     }
     :check_clock => {
       @check_sheet.add("{written},,{stamps.show(@shown)}\n")
       if edit @restart is some(restart) { restart.is_checked = true }
     }
-    :check_thermometer => @check_sheet.add("{written},{@fridge[now - 1] + spell.error.sign()},\n")
+    :check_thermometer => @check_sheet.add("{written},{@fridge[now - 1] + episode.error.sign()},\n")
     :set_clock => {
       @stop_clock()
       @shown = real(now)
@@ -169,13 +171,14 @@ pub fn Clinic.review(self, from: Int, to: Int) -> Review {
   )
 }
 
-// The log begins after the `earlier` spells. Returns none if it has a reset that no log could show.
-pub fn after(spells: [Spell], earlier: [Spell] = []) -> Clinic? {
+// The log begins after the `earlier` episodes. Returns none if it has a reset that no log could
+// show.
+pub fn after(episodes: [Episode], earlier: [Episode] = []) -> Clinic? {
   var clinic = Clinic {}
-  for spell in earlier { clinic.live(spell) }
+  for episode in earlier { clinic.live(episode) }
   if not earlier.is_empty() { clinic.begin_log() }
 
-  for spell in spells { clinic.live(spell) }
+  for episode in episodes { clinic.live(episode) }
   clinic.stop_clock()
   if clinic.has_hidden_reset { none } else { clinic }
 }

@@ -1,11 +1,9 @@
-import ./clinic { Spell }
-
-fn read_time(cell: Str) -> Int { stamps.parse_standard(cell) else panic("not a time: {cell}") }
+import ./clinic { Episode }
 
 test "the printed readings hold their true times, in order and with their true spacing" (
-  spells: List<Spell>,
+  episodes: List<Episode>,
 ) {
-  truth = clinic.after(spells) else return
+  truth = clinic.after(episodes) else return
   printed = csv(truth.review(0, truth.fridge.size))
   rows = printed.lines()[1..].map(line => line.split(',').list())
 
@@ -17,7 +15,7 @@ test "the printed readings hold their true times, in order and with their true s
   for cells in rows {
     line = cells[0].to_int() else panic("not a line number")
     taken = clinic.real(truth.line_times[line - 2])
-    real = Window { first: read_time(cells[3]), last: read_time(cells[4]) }
+    real = Window { first: stamps.read_stamp(cells[3]), last: stamps.read_stamp(cells[4]) }
     expect real.has(taken)
 
     if previous is some((piece, earlier_taken, earlier)) {

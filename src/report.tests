@@ -1,15 +1,20 @@
 // Reads the printed report back, and compares it with what really happened in a clinic. Times here
 // are in minutes since the log started.
-import ./clinic { Clinic, Event, Spell }
+import ./clinic { Clinic, Episode, Event }
 import ./options { Setup }
 import ./temperature { State }
 
 // A row of the printed timeline. Pieces are numbered from 0, and a gap has none.
-data Row { start: Window, length: Window, state: Text, piece: Int?, basis: Text, may_leave: Bool }
-
-fn read_time(cell: Str) -> Int {
-  ((stamps.parse_standard(cell) else panic("not a time: {cell}")) - clinic.real(0)) / 60
+data TimelineRow {
+  start: Window,
+  length: Window,
+  state: Text,
+  piece: Int?,
+  basis: Text,
+  may_leave: Bool,
 }
+
+fn read_minute(cell: Str) -> Int { (stamps.read_stamp(cell) - clinic.real(0)) / 60 }
 
 // Reads the numbers in "90 min", "0 min to 125 min" and the like.
 fn read_numbers(line: Str) -> List<Int> { line.words().filter_map(word => word.to_int()) }
@@ -19,12 +24,12 @@ fn section(printed: Str, title: Str) -> List<Text> {
   (found else panic("no section begins {title}")).lines().map(line => copy line)
 }
 
-fn read_row(line: Str) -> Row {
+fn read_row(line: Str) -> TimelineRow {
   cells = line.split_text("  ").map(cell => copy cell.trim()).filter(cell => cell != "")
   lengths = read_numbers(cells[2])
   basis = cells[4].trim_suffix(" (may reach outside the period)")
-  Row {
-    start: Window { first: read_time(cells[0]), last: read_time(cells[1]) },
+  TimelineRow {
+    start: Window { first: read_minute(cells[0]), last: read_minute(cells[1]) },
     length: Window { first: lengths[0], last: lengths[lengths.size - 1] },
     state: cells[3],
     piece: read_numbers(basis.cut(',').0).first().map(number => number - 1),
@@ -134,11 +139,11 @@ fn compare_report(truth: Clinic, a: u8, b: u8) {
 }
 
 test "the printed timeline and totals agree with what really happened" (
-  spells: List<Spell>,
+  episodes: List<Episode>,
   a: u8,
   b: u8,
 ) {
-  if clinic.after(spells) is some(truth) { compare_report(truth, a, b) }
+  if clinic.after(episodes) is some(truth) { compare_report(truth, a, b) }
 }
 
 // Generated histories seldom have many pieces that each lose readings.
@@ -151,14 +156,14 @@ test "a long history shows the unknown stretches of every piece" {
     :check_thermometer,
     :cut(25, true),
   ]
-  spells = List.filled_by(5 * events.size, at => Spell {
+  episodes = List.filled_by(5 * events.size, at => Episode {
     length: 31 + at % 7,
     degrees: at * 5 % 13,
     event: if at == 2 * events.size + 1 { :set_clock } else { events[at % events.size] },
     error: at % 3 - 1,
   })
 
-  truth = clinic.after(spells) else panic("every reset here leaves a step back")
+  truth = clinic.after(episodes) else panic("every reset here leaves a step back")
   compare_report(truth, each(0, 60, 130), each(70, 131, 250))
 }
 
@@ -196,11 +201,11 @@ fn compare_line(exact: Str, rounded: Str) {
 }
 
 test "hours change only the lengths, keep every bound and add up" (
-  spells: List<Spell>,
+  episodes: List<Episode>,
   a: u8,
   b: u8,
 ) {
-  truth = clinic.after(spells) else return
+  truth = clinic.after(episodes) else return
   (from, to) = each(truth.period(0, 255), truth.period(a, b))
   found = truth.review(from, to)
   setup = Setup {

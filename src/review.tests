@@ -1,7 +1,7 @@
-import ./clinic { Clinic, Event, Minutes, Spell, real }
+import ./clinic { Clinic, Episode, Event, Minutes, real }
 
-fn compare_with_truth(spells: [Spell], a: u8, b: u8, earlier: [Spell] = []) {
-  truth = clinic.after(spells, earlier) else return
+fn compare_with_truth(episodes: [Episode], a: u8, b: u8, earlier: [Episode] = []) {
+  truth = clinic.after(episodes, earlier) else return
   (from, to) = truth.period(a, b)
   review = truth.review(from, to)
 
@@ -16,17 +16,17 @@ fn compare_with_truth(spells: [Spell], a: u8, b: u8, earlier: [Spell] = []) {
   }
 }
 
-test "what really happened is within the bounds" (spells: List<Spell>, a: u8, b: u8) {
-  compare_with_truth(spells, a, b)
+test "what really happened is within the bounds" (episodes: List<Episode>, a: u8, b: u8) {
+  compare_with_truth(episodes, a, b)
 }
 
 test "what really happened is within the bounds of a log that begins partway" (
-  earlier: List<Spell>,
-  spells: List<Spell>,
+  earlier: List<Episode>,
+  episodes: List<Episode>,
   a: u8,
   b: u8,
 ) {
-  compare_with_truth(spells, a, b, earlier)
+  compare_with_truth(episodes, a, b, earlier)
 }
 
 // Generated histories seldom change the clock between the log's start and its first reading.
@@ -41,14 +41,14 @@ test "a check of the clock is safe wherever the log begins" {
   (earlier_count, error) = (each(1..=4), each(-3, 3))
   for choice in 0..steps.size.pow(3) {
     middle = List.filled_by(3, n => steps[choice / steps.size.pow(n) % steps.size])
-    spells = ([steps[0]] + middle + [(41, :cut(60, false))]).map(((length, event)) => Spell {
+    episodes = ([steps[0]] + middle + [(41, :cut(60, false))]).map(((length, event)) => Episode {
       length,
       degrees: 5,
       event,
       error,
     })
 
-    compare_with_truth(spells[earlier_count..], 0, 128, spells[..earlier_count])
+    compare_with_truth(episodes[earlier_count..], 0, 128, episodes[..earlier_count])
   }
 }
 
@@ -65,7 +65,7 @@ test "a check of the clock is safe wherever readings were missed around a cut" {
     middle = List.filled_by(5, n => steps[choice / steps.size.pow(n) % steps.size])
     history = [steps[0]] + middle + [(41, :cut(60, false))]
     compare_with_truth(
-      history.map(((length, event)) => Spell { length, degrees: 5, event, error: 0 }),
+      history.map(((length, event)) => Episode { length, degrees: 5, event, error: 0 }),
       0,
       128,
     )
@@ -85,7 +85,7 @@ test "the bounds are safe wherever temperatures were lost around a cut" {
     middle = List.filled_by(4, n => steps[choice / steps.size.pow(n) % steps.size])
     history = [steps[0]] + middle + [(41, :check_clock)]
     compare_with_truth(
-      history.map(((length, event)) => Spell { length, degrees: 5, event, error: 0 }),
+      history.map(((length, event)) => Episode { length, degrees: 5, event, error: 0 }),
       0,
       128,
     )
@@ -102,7 +102,7 @@ test "a check of a clock whose every line was torn is no contradiction" {
     (10, :set_clock),
   ]
   for (length, event) in history {
-    truth.live(Spell { length, degrees: 5, event, error: 0 })
+    truth.live(Episode { length, degrees: 5, event, error: 0 })
     if event == :check_clock { truth.is_tearing = true }
   }
 

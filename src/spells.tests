@@ -1,6 +1,6 @@
 // Times here are in minutes since the log started, and readings are due every 10.
 import ./checks { Margins }
-import ./clinic { Clinic, Event, real }
+import ./clinic { Clinic, Episode, Event, Minutes, WholeDegrees, real }
 import ./log_file
 import ./options { Setup }
 import ./pieces { Logger }
@@ -109,7 +109,7 @@ test "a spell that touches the period is measured whole" {
   expect heat_spells(review_of(log, 50, period: each((0, 9), (41, 50)))) == ""
 }
 
-// A reading for the slow model, which goes by the ticket's words and uses no stretches.
+// A reading for the slow model, which follows README.md and NOTES.md, and uses no stretches.
 data Taken { piece: Int, earliest: Int, latest: Int, stands_for: Int, celsius: Celsius }
 
 fn every_reading(found: Review) -> List<Taken> {
@@ -253,10 +253,10 @@ fn compare_spells(truth: Clinic, alarm: Alarm, from: Int, to: Int) {
 
 // The second period reaches `overhang` intervals beyond the ends of the log.
 test "the spells agree with the slow model, and with what really happened" (
-  history: List<clinic.Spell>,
+  history: List<Episode>,
   kind: alarms.Kind,
-  limit: clinic.Degrees,
-  minutes: clinic.Minutes,
+  limit: WholeDegrees,
+  minutes: Minutes,
   ends: (u8, u8),
   overhang: (clinic.Delay, clinic.Delay),
 ) {
@@ -269,7 +269,7 @@ test "the spells agree with the slow model, and with what really happened" (
 
 // Generated histories seldom break a spell in several ways at once.
 test "the spells are right however warm and cold times meet cuts and lost readings" {
-  steps: [(clinic.Minutes, clinic.Degrees, Event); 6] = [
+  steps: [(Minutes, WholeDegrees, Event); 6] = [
     (21, 5, :cut(20, true)),
     (1, 5, :cut(5, false)),
     (21, 11, :cut(20, false)),
@@ -281,7 +281,7 @@ test "the spells are right however warm and cold times meet cuts and lost readin
   for choice in 0..steps.size.pow(4) {
     history = List
       .filled_by(4, n => steps[choice / steps.size.pow(n) % steps.size])
-      .map(((length, degrees, event)) => clinic.Spell { length, degrees, event, error: 0 })
+      .map(((length, degrees, event)) => Episode { length, degrees, event, error: 0 })
     truth = clinic.after(history) else continue
     compare_spells(truth, alarm, 0, truth.fridge.size)
     compare_spells(truth, alarm, 30, 50)

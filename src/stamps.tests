@@ -1,5 +1,8 @@
 // These tests call the real C code.
 
+// For other tests, to read a time that has to exist.
+pub fn read_stamp(text: Str) -> Stamp { parse_standard(text) else panic("not a time: {text}") }
+
 expect parse_standard("2000-01-01 00:00") == 946_684_800
 expect parse_standard("2024-02-29 23:59:59") == 1_709_251_199
 expect Calendar.parse("01/02/00 12:30 AM", "%d/%m/%y %I:%M %p") == 949_365_000

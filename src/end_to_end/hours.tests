@@ -66,7 +66,7 @@ test "the whole report in hours, with and without its alarms" with scenarios {
 // Returns the four totals and the time outside the range, for readings taken every minute.
 fn totals_in_hours(cold: Int, warm: Int, unknown: Int) -> List<Text> {
   started = "2026-03-02 08:00"
-  start = stamps.parse_standard(started) else panic("that time exists")
+  start = stamps.read_stamp(started)
   var log = "time,temperature\n"
   for minute in 0..=cold + warm {
     log.add("{stamps.show(start + 60 * minute)},{if minute < cold { 5 } else { 9 }}\n")
