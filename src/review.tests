@@ -1,4 +1,10 @@
-import ./clinic { Clinic, Episode, Event, Minutes, real }
+import ./clinic { Clinic, Episode, Event, Minutes, WatchError, real }
+import ./every_sequence
+
+// Episodes with these lengths and events, in a fridge that stays cold.
+fn cold_episodes(steps: [(Minutes, Event)], error: WatchError = 0) -> List<Episode> {
+  steps.map(((length, event)) => Episode { length, degrees: 5, event, error })
+}
 
 fn compare_with_truth(episodes: [Episode], a: u8, b: u8, earlier: [Episode] = []) {
   truth = clinic.after(episodes, earlier) else return
@@ -39,15 +45,8 @@ test "a check of the clock is safe wherever the log begins" {
     (1, :tear_next_line),
   ]
   (earlier_count, error) = (each(1..=4), each(-3, 3))
-  for choice in 0..steps.size.pow(3) {
-    middle = List.filled_by(3, n => steps[choice / steps.size.pow(n) % steps.size])
-    episodes = ([steps[0]] + middle + [(41, :cut(60, false))]).map(((length, event)) => Episode {
-      length,
-      degrees: 5,
-      event,
-      error,
-    })
-
+  for middle in every_sequence.list(steps, 3) {
+    episodes = cold_episodes([steps[0]] + middle + [(41, :cut(60, false))], error)
     compare_with_truth(episodes[earlier_count..], 0, 128, episodes[..earlier_count])
   }
 }
@@ -61,14 +60,9 @@ test "a check of the clock is safe wherever readings were missed around a cut" {
     (14, :check_clock),
     (1, :tear_next_line),
   ]
-  for choice in 0..steps.size.pow(5) {
-    middle = List.filled_by(5, n => steps[choice / steps.size.pow(n) % steps.size])
+  for middle in every_sequence.list(steps, 5) {
     history = [steps[0]] + middle + [(41, :cut(60, false))]
-    compare_with_truth(
-      history.map(((length, event)) => Episode { length, degrees: 5, event, error: 0 }),
-      0,
-      128,
-    )
+    compare_with_truth(cold_episodes(history), 0, 128)
   }
 }
 
@@ -81,14 +75,9 @@ test "the bounds are safe wherever temperatures were lost around a cut" {
     (10, :spoil_next_temperature),
     (14, :check_clock),
   ]
-  for choice in 0..steps.size.pow(4) {
-    middle = List.filled_by(4, n => steps[choice / steps.size.pow(n) % steps.size])
+  for middle in every_sequence.list(steps, 4) {
     history = [steps[0]] + middle + [(41, :check_clock)]
-    compare_with_truth(
-      history.map(((length, event)) => Episode { length, degrees: 5, event, error: 0 }),
-      0,
-      128,
-    )
+    compare_with_truth(cold_episodes(history), 0, 128)
   }
 }
 

@@ -1,6 +1,7 @@
 // Times here are in minutes since the log started, and readings are due every 10.
 import ./checks { Margins }
 import ./clinic { Clinic, Episode, Event, Minutes, WholeDegrees, real }
+import ./every_sequence
 import ./log_file
 import ./options { Setup }
 import ./pieces { Logger }
@@ -278,10 +279,9 @@ test "the spells are right however warm and cold times meet cuts and lost readin
     (14, 9, :check_thermometer),
   ]
   alarm = Alarm { kind: each(alarms.Kind.all), limit: 8, length: 30 * 60 }
-  for choice in 0..steps.size.pow(4) {
-    history = List
-      .filled_by(4, n => steps[choice / steps.size.pow(n) % steps.size])
-      .map(((length, degrees, event)) => Episode { length, degrees, event, error: 0 })
+  for sequence in every_sequence.list(steps, 4) {
+    history =
+      sequence.map(((length, degrees, event)) => Episode { length, degrees, event, error: 0 })
     truth = clinic.after(history) else continue
     compare_spells(truth, alarm, 0, truth.fridge.size)
     compare_spells(truth, alarm, 30, 50)
