@@ -1,3 +1,5 @@
+import ./sample_pieces
+
 test "checks are read, and a mistake in one refuses the file" {
   header = "time,temperature,logger_clock\n"
   expect parse("{header}1970-01-01 00:01,4.5,\n") == [Check { line: 2, time: 60, celsius: 4.5 }]
@@ -21,24 +23,14 @@ const degrees: [Celsius; 4] = [0, 1, 2, 3]
 
 // Readings come every 2 seconds, or 4 if they're late.
 fn piece_of(steps: [Step]) -> Piece {
-  logger = pieces.Logger { factory: 0, started: 1_000_000, downloaded: 1_001_000, interval: 2 }
-  var all = List<Piece>(), stamp = 0
-  pieces.add_reading(edit all, Reading { line: 0, stamp, celsius: 3 }, logger)
+  var readings: List<Reading> = [Reading { line: 0, stamp: 0, celsius: 3 }], stamp = 0
   for line, step in steps {
     stamp += if step.is_late { 4 } else { 2 }
-    pieces.add_reading(
-      edit all,
-      Reading {
-        line,
-        stamp,
-        celsius: step.celsius.map(n => degrees[n]),
-        lost_before: if step.follows_loss { 1 } else { 0 },
-      },
-      logger,
-    )
+    lost_before = if step.follows_loss { 1 } else { 0 }
+    readings.push(Reading { line, stamp, celsius: step.celsius.map(n => degrees[n]), lost_before })
   }
 
-  all[0]
+  sample_pieces.first_piece(readings, 2)
 }
 
 // Whether readings on both sides of the second after `offset` say that it wasn't 1 to 2 degrees.

@@ -1,13 +1,11 @@
+import ./sample_pieces
+
 const real = 1000 * day
 const logger = Logger { factory: 0, started: real, downloaded: real + 10 * day, interval: 600 }
 
 fn split(stamps: [Stamp]) -> List<List<Stamp>> {
-  var pieces = List<Piece>()
-  for line, stamp in stamps {
-    add_reading(edit pieces, Reading { line, stamp, celsius: 5 }, logger)
-  }
-
-  pieces.map(piece => piece.readings.map(reading => reading.stamp))
+  sample_pieces.from_stamps(stamps, logger)
+    .map(piece => piece.readings.map(reading => reading.stamp))
 }
 
 test "each return to the factory date begins a piece" {
@@ -46,11 +44,9 @@ test "a reset that loses lines and misses at most one reading begins a piece" (
   long_log = Logger { ..logger, downloaded: real + 400 * day, interval }
   stamp = Int(phase) % (interval + 1) + interval * (1 + lost + if has_missed { 1 } else { 0 })
 
-  var pieces = List<Piece>()
   before = Reading { line: 1, stamp: Int(previous) % (400 * day), celsius: 5 }
-  add_reading(edit pieces, before, long_log)
-  add_reading(edit pieces, Reading { line: 2, stamp, celsius: 5, lost_before: 1 + lost }, long_log)
-  expect pieces.size == 2
+  after = Reading { line: 2, stamp, celsius: 5, lost_before: 1 + lost }
+  expect sample_pieces.from_readings([before, after], long_log).size == 2
 }
 
 test "a clock that runs on is one piece, even if its readings come a little early or late" {

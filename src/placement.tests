@@ -1,13 +1,10 @@
+import ./sample_pieces
+
 const real = 1_000_000_000
 const logger = Logger { factory: 0, started: real, downloaded: real + 100, interval: 10 }
 
-fn log_of(stamps: [Int]) -> LogFile {
-  var log = LogFile {}
-  for line, stamp in stamps {
-    pieces.add_reading(edit log.pieces, pieces.Reading { line, stamp, celsius: 5 }, logger)
-  }
-
-  log
+fn log_of(stamps: [Stamp]) -> LogFile {
+  LogFile { pieces: sample_pieces.from_stamps(stamps, logger) }
 }
 
 // Each piece's windows, in seconds since the log started.
@@ -55,7 +52,9 @@ test "an outage doesn't move a piece whose clock was set" {
 test "a warm check can't fall among cold readings" {
   evidence = Evidence { checks: [Check { line: 2, time: real + 30, celsius: 12 }] }
   expect starts_of(place(log_of([0, 10, 20]), logger, evidence)) == [[(0, 10), (30, 80)]]
-  expect place(log_of(List.filled_by(9, n => 10 * n)), logger, evidence) fails :evidence(:check(2))
+  expect place(log_of(List.filled_by(9, n => Stamp(10 * n))), logger, evidence) fails :evidence(
+    :check(2)
+  )
 }
 
 // Checks of the clock, as (seconds since the log started, what it showed), from line 2 on.
@@ -160,7 +159,7 @@ fn outcome_of(log: LogFile, checks: List<Check>, slack: Size) -> (List<Bound>, S
 }
 
 test "the order of the checks makes no difference" {
-  stamps: [List<Int>; 3] = [[0, 20], [0, 30, 0, 20], [0, 10, 0, 30, 15, 35]]
+  stamps: [List<Stamp>; 3] = [[0, 20], [0, 30, 0, 20], [0, 10, 0, 30, 15, 35]]
   (log, slack) = (log_of(stamps[each(0..3)]), each(0, 4))
   seen = List.filled_by(60, n => (14 + 9 * (n / 6), 11 + 7 * (n % 6)))
   for at, one in seen {

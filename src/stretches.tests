@@ -1,16 +1,10 @@
-// Readings are due every 10 seconds.
-fn divide(readings: [(Stamp, Str)]) -> List<(Stamp, Stamp, State)> {
-  logger = pieces.Logger { factory: 0, started: 1_000_000, downloaded: 1_001_000, interval: 10 }
-  var all = List<Piece>()
-  for line, (stamp, celsius) in readings {
-    pieces.add_reading(
-      edit all,
-      Reading { line, stamp, celsius: temperature.parse(celsius) },
-      logger,
-    )
-  }
+import ./sample_pieces
 
-  of(all[0], 10, SafeRange { low: 2, high: 8 })
+// Readings are due every 10 seconds.
+fn divide(lines: [(Stamp, Str)]) -> List<(Stamp, Stamp, State)> {
+  readings =
+    lines.map(((stamp, cell)) => Reading { line: 0, stamp, celsius: temperature.parse(cell) })
+  of(sample_pieces.first_piece(readings, 10), 10, SafeRange { low: 2, high: 8 })
     .map(stretch => (stretch.from, stretch.to, stretch.state))
 }
 
