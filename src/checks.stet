@@ -1,5 +1,5 @@
 // The staff's handwritten checks, and what they say about a piece.
-import ./pieces { Piece, Reading }
+import ./pieces { ClockState, Logger, Piece, Reading }
 import ./rows { Row }
 import ./stamps { Stamp }
 import ./temperature { Celsius }
@@ -27,9 +27,25 @@ fn parse_check(row: Row) -> Check {
   Check { line: row.line, time: row.stamp(0), celsius, clock }
 }
 
+pub fn Check.is_during_log(self, logger: Logger) -> Bool {
+  logger.started <= @time <= logger.downloaded
+}
+
 // Whether the logger's clock showed the real time, as nearly as the check's own time is known.
 pub fn Check.found_clock_right(self, slack: Int) -> Bool {
   @clock is some(shown) and (shown - @time).abs() <= slack
+}
+
+// The starts that this check rules out if it found the clock right. That clock had been set, so a
+// piece with a reset clock came wholly before the check or wholly after it, to within the slack.
+pub fn Check.right_clock_rules_out(self, clock: ClockState, length: Size, slack: Size) -> Windows {
+  match clock {
+    :set => Windows()
+    :reset => {
+      (latest_before, earliest_after) = (@time + slack - length, @time - slack)
+      Windows.between(latest_before + 1, earliest_after - 1)
+    }
+  }
 }
 
 type Disagreement = warmer | colder
@@ -73,7 +89,7 @@ pub spec fn Check.allows(self, piece: Piece, start: Int, interval: Int, margins:
 
 // The starts that would put this check, with all of its slack, inside an unbroken run of readings
 // that are all too warm for it, or all too cold. Starts outside `among` may be left out.
-pub fn Check.rules_out(
+pub fn Check.temperature_rules_out(
   self,
   piece: Piece,
   among: Window,

@@ -52,7 +52,7 @@ test "a start is ruled out just when every moment of the check is contradicted" 
     seconds = List.filled_by(2 * slack + 2, n => 20 - slack - 1 + n)
     expected = seconds.all(second => is_contradicted(piece, second - start))
     for among in [Window { first: 0, last: 24 }, Window { first: start, last: start }] {
-      ruled_out = check.rules_out(piece, among, 2, Margins { slack, tolerance: 0.5 })
+      ruled_out = check.temperature_rules_out(piece, among, 2, Margins { slack, tolerance: 0.5 })
       expect ruled_out.all.any(window => window.has(start)) == expected
     }
   }

@@ -1,11 +1,11 @@
 // Lives through a clinic's history and writes the files that it leaves, so that tests can compare
 // their review with what really happened. Times here are in minutes since the history began.
 import ./checks { Margins }
+import ./evidence { Evidence }
 import ./log_file
 import ./options { Setup }
 import ./outages
 import ./pieces { Logger, Reading }
-import ./placement { Evidence }
 import ./review { Review }
 import ./stamps
 import ./temperature { SafeRange }

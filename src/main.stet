@@ -3,10 +3,11 @@ import cli
 import io
 import system
 import ./checks
+import ./evidence { Evidence }
 import ./log_file
 import ./options { Options }
 import ./outages
-import ./placement { Contradiction, Evidence }
+import ./placement { Contradiction }
 import ./repaired_log
 import ./report
 import ./review { Review }

@@ -1,25 +1,15 @@
 // Works out when each piece may have begun, from all the evidence.
 part wrong_clocks
 
-import ./checks { Check, Margins }
+import ./evidence { Constraint, Evidence, Source }
 import ./log_file { LogFile }
 import ./order { Bound }
-import ./outages { Outage }
 import ./pieces { Logger, Piece }
 import ./possible {
   avoid_outages, avoid_right_clocks, explain_clocks, is_possible, showed, some_piece_showed,
 }
 import ./stamps { Stamp }
 import ./windows { Window, Windows }
-
-pub data Evidence {
-  outages: List<Outage> = [],
-  checks: List<Check> = [],
-  margins: Margins = Margins {},  // The slack applies to outages too.
-}
-
-// A line of evidence.
-pub type Source = outage(line: Int) | check(line: Int)
 
 pub data Note { source: Source, message: Text }
 
@@ -57,12 +47,14 @@ pub fn place(log: LogFile, logger: Logger, evidence: Evidence) -> Placement {
   var placement = Placement { bounds: log.pieces.map(piece => widest_bound(piece, logger)) }
   if not order.tighten(edit placement.bounds) { fail Contradiction.no_room }
 
-  slack = evidence.margins.slack
-  for at, outage in evidence.outages {
+  constraints = evidence.constraints(logger)
+  for at, constraint in constraints {
     invariant are_bounds_of(placement.bounds, log.pieces)
     invariant every starts: [Int] {
       if order.allows(placement.bounds, starts) {
-        avoid_outages(log.pieces, evidence.outages[..at], slack, starts)
+        every done in constraints[..at] {
+          avoid(done, log.pieces, logger, evidence.margins.slack, starts)
+        }
       }
     }
 
@@ -70,43 +62,8 @@ pub fn place(log: LogFile, logger: Logger, evidence: Evidence) -> Placement {
       if is_possible(log, logger, evidence, starts) { order.allows(placement.bounds, starts) }
     }
 
-    placement.rule_out(log.pieces, :outage(outage.line), (_, bound) => {
-      outage.rules_out(bound.length, slack)
-    })
-  }
-
-  spec after_outages = placement.bounds
-  for check in evidence.checks {
-    invariant are_bounds_of(placement.bounds, log.pieces)
-    invariant order.are_within(placement.bounds, after_outages)
-    invariant every starts: [Int] {
-      if is_possible(log, logger, evidence, starts) { order.allows(placement.bounds, starts) }
-    }
-
-    placement.rule_out(log.pieces, :check(check.line), (piece, bound) => {
-      check.rules_out(piece, bound.starts.hull(), logger.interval, evidence.margins)
-    })
-  }
-
-  // A clock that was right had been set, so each reset piece came before that check or after it.
-  for at, check in evidence.checks {
-    invariant are_bounds_of(placement.bounds, log.pieces)
-    invariant order.are_within(placement.bounds, after_outages)
-    invariant every starts: [Int] {
-      if order.allows(placement.bounds, starts) {
-        avoid_right_clocks(log.pieces, logger, evidence.checks[..at], slack, starts)
-      }
-    }
-
-    invariant every starts: [Int] {
-      if is_possible(log, logger, evidence, starts) { order.allows(placement.bounds, starts) }
-    }
-
-    if not (check.found_clock_right(slack) and is_during_log(check, logger)) { continue }
-
-    placement.rule_out(log.pieces, :check(check.line), (piece, bound) => match piece.clock {
-      :set => Windows()
-      :reset => Windows.between(check.time + slack - bound.length + 1, check.time - slack - 1)
+    placement.rule_out(log.pieces, constraint.source(), (piece, bound) => {
+      constraint.rules_out(piece, bound, logger.interval, evidence.margins)
     })
   }
 
@@ -114,8 +71,19 @@ pub fn place(log: LogFile, logger: Logger, evidence: Evidence) -> Placement {
   placement
 }
 
-fn is_during_log(check: Check, logger: Logger) -> Bool {
-  logger.started <= check.time <= logger.downloaded
+// Whether the reset pieces keep to one side of this constraint, if it's one that they can't span.
+spec fn avoid(
+  constraint: Constraint,
+  pieces: [Piece],
+  logger: Logger,
+  slack: Int,
+  starts: [Int],
+) -> Bool {
+  match constraint {
+    :outage(outage) => avoid_outages(pieces, [outage], slack, starts)
+    :temperature(_) => true
+    :right_clock(check) => avoid_right_clocks(pieces, logger, [check], slack, starts)
+  }
 }
 
 fn widest_bound(piece: Piece, logger: Logger) -> Bound {

@@ -1,3 +1,5 @@
+import ./checks { Check, Margins }
+import ./outages { Outage }
 import ./sample_pieces
 
 const real = 1_000_000_000

@@ -1,10 +1,10 @@
 // Says which placements the evidence allows, for the claims of placement.stet and review.stet. It's
 // kept apart from the code that finds them, so that one slip can't change both.
 import ./checks { Check }
+import ./evidence { Evidence }
 import ./log_file { LogFile }
 import ./outages { Outage }
 import ./pieces { Logger, Piece }
-import ./placement { Evidence }
 
 // Whether the order, the outages and the checks allow the pieces to have begun at `starts`.
 pub spec fn is_possible(log: LogFile, logger: Logger, evidence: Evidence, starts: [Int]) -> Bool {

@@ -1,9 +1,9 @@
 // Writes a review for people to read.
 import unicode
 import ./alarms { Alarm }
+import ./evidence { Source }
 import ./lengths { Unit }
 import ./order
-import ./placement { Source }
 import ./review { Review }
 import ./spells
 import ./stamps { show }

@@ -1,11 +1,12 @@
 // Brings together all that can be worked out from a log and its evidence.
 part proofs/review
 
+import ./evidence { Evidence }
 import ./log_file { LogFile }
 import ./options { Setup }
 import ./order
 import ./pieces { Piece }
-import ./placement { Evidence, Placement }
+import ./placement { Placement }
 import ./possible { is_possible }
 import ./stretches { Stretch }
 import ./temperature { State }

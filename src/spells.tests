@@ -2,10 +2,10 @@
 import ./checks { Margins }
 import ./clinic { Clinic, Episode, Event, Minutes, WholeDegrees, real }
 import ./every_sequence
+import ./evidence { Evidence }
 import ./log_file
 import ./options { Setup }
 import ./pieces { Logger }
-import ./placement { Evidence }
 import ./stamps
 import ./temperature { SafeRange }
 import ./totals { Period }

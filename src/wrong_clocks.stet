@@ -82,7 +82,7 @@ fn Placement.sift(edit self, log: LogFile, logger: Logger, evidence: Evidence) -
   var sightings = List<Sighting>()
   for check in evidence.checks {
     shown = check.clock else continue
-    if check.found_clock_right(slack) or not is_during_log(check, logger) { continue }
+    if check.found_clock_right(slack) or not check.is_during_log(logger) { continue }
 
     source = Source.check(check.line)
     if shown < logger.factory { fail Contradiction.evidence(source) }
