@@ -1,5 +1,8 @@
 // Reads the logger's file.
-import ./pieces { Logger, Piece, Reading }
+//
+// A line is rejected if its stamp or its temperature can't be used, and it's also lost if it gave
+// no usable stamp. So a line with ERR for its temperature isn't lost, and stays in its piece.
+import ./pieces { Logger, Piece, Reading, Rejection, StepBack }
 import ./rows { Remark, Row }
 import ./temperature { Celsius }
 
@@ -9,7 +12,7 @@ const probe_error: Celsius = -127
 pub data LogFile {
   pieces: List<Piece> = [],
   rejected: List<Remark> = [],
-  longest_loss: Size = 0,  // The most lines in a row that gave no reading.
+  longest_loss: Size = 0,  // The most lines in a row that were lost.
 }
 
 fn parse_logged_temperature(cell: Str) -> Celsius? {
@@ -34,17 +37,20 @@ pub fn parse(contents: [u8], format: Text?, logger: Logger) -> LogFile {
   log
 }
 
-// Returns whether the row gave a reading.
+// Returns whether the row gave a usable stamp. If it didn't, it's lost.
 fn LogFile.add_row(edit self, row: Row, format: Text?, logger: Logger, lost_before: Size) -> Bool {
   reading = parse_reading(row, format, lost_before) catch remark {
     @rejected.push(remark)
     return false
   }
 
-  pieces.add_reading(edit @pieces, reading, logger) catch refusal {
-    // Nothing says whether this line is wrong or those before it, so neither can be trusted.
-    if refusal == :backward { fail row.remark(refusal.message) }
-    @rejected.push(row.remark(refusal.message))
+  pieces.add_reading(edit @pieces, reading, logger) catch e {
+    match e {
+      Rejection(rejection) => @rejected.push(row.remark(rejection.message))
+      StepBack(_) =>
+        fail row.remark("the clock goes back, but not to its factory date (see --factory)")
+    }
+
     return false
   }
 

@@ -9,7 +9,7 @@ pub data Reading {
   line: Int,
   stamp: Stamp,
   celsius: Celsius?,
-  lost_before: Size = 0,  // How many lines just before it gave no usable stamp.
+  lost_before: Size = 0,  // How many lines just before it were lost: they gave no usable stamp.
 }
 
 // Whether the logger's clock shows the real time, or counts from its factory date.
@@ -60,44 +60,69 @@ pub fn Piece.readings_between(self, first: Int, last: Int) -> [Reading] {
   @readings[from..to]
 }
 
-pub table Refusal | message: Str {
-  out_of_reach    | "the clock can't have shown this, given --factory, --started and --downloaded"
-  repeated        | "the stamp repeats the one before"
-  backward        | "the clock goes back, but not to its factory date (see --factory)"
+// Why one line's stamp is rejected. The rest of the log is still used.
+pub table Rejection | message: Str {
+  out_of_reach      | "the clock can't have shown this, given --factory, --started and --downloaded"
+  repeated          | "the stamp repeats the one before"
 }
 
-// Whether a reading from a clock in this state begins a new piece after `current`.
-fn begins_piece(current: Piece, reading: Reading, clock: ClockState, logger: Logger) -> Bool {
-  if clock != current.clock { return true }
+// A step back that no reset explains. It refuses the whole log, since nothing says whether this
+// line is wrong or those before it.
+pub data StepBack {}
 
-  (previous, stamp, lost) = (current.last().stamp, reading.stamp, reading.lost_before)
+// What a reading means for the piece before it.
+type Outcome = same_piece | new_piece | rejected(Rejection) | step_back
 
-  // Whether this may be a new clock's first stamp. That allows an interval for the logger to start,
-  // one for a missed reading, and one for each lost line.
-  may_be_first = clock == :reset and (stamp - logger.factory).ceil_div(lost + 2) <= logger.interval
-  if stamp > previous {
-    if current.offset(stamp) > logger.downloaded - logger.started { fail Refusal.out_of_reach }
+// Decides what becomes of a reading that follows `current`, from a clock in this state.
+fn outcome_of(current: Piece, reading: Reading, clock: ClockState, logger: Logger) -> Outcome {
+  if clock != current.clock { return :new_piece }
 
-    // The stamps needn't go back at a reset. It may only have torn a line, or the logger may have
-    // been slower to start than last time, which looks like a reading that came far too soon.
-    may_be_torn = lost > 0 or current.last().celsius is none or reading.celsius is none
-    return may_be_first and (may_be_torn or 2 * (stamp - previous) < logger.interval)
+  (previous, stamp) = (current.last(), reading.stamp)
+  if stamp > previous.stamp and current.offset(stamp) > logger.downloaded - logger.started {
+    return :rejected(:out_of_reach)
   }
 
-  if may_be_first or clock == :reset and stamp < logger.factory + day { return true }
-  fail if stamp == previous { Refusal.repeated } else { Refusal.backward }
+  if clock == :reset and logger.may_have_reset(previous, reading) { return :new_piece }
+  if stamp > previous.stamp { return :same_piece }
+  if stamp == previous.stamp { :rejected(:repeated) } else { :step_back }
 }
 
-// Adds the log's next reading to the last piece, or begins a piece with it.
+// Whether there's a sign that a reset clock was reset again between these two readings.
+fn Logger.may_have_reset(self, previous: Reading, reading: Reading) -> Bool {
+  step = reading.stamp - previous.stamp
+  if step <= 0 {
+    return @may_be_first(reading) or reading.stamp < @factory + day
+  }
+
+  // The stamps needn't go back at a reset. It may only have torn a line, or the logger may have
+  // been slower to start than last time, which looks like a reading that came far too soon.
+  may_be_torn = reading.lost_before > 0 or previous.celsius is none or reading.celsius is none
+  (may_be_torn or 2 * step < @interval) and @may_be_first(reading)
+}
+
+// Whether this may be a reset clock's first stamp. That allows an interval for the logger to start,
+// one for a missed reading, and one for each lost line.
+fn Logger.may_be_first(self, reading: Reading) -> Bool {
+  (age, intervals) = (reading.stamp - @factory, 2 + reading.lost_before)
+
+  // This is exactly `age <= intervals * @interval`, but it can't overflow if --every is huge.
+  age.ceil_div(intervals) <= @interval
+}
+
+// Adds the log's next reading to the last piece, or begins a piece with it. Otherwise it fails with
+// a Rejection or a StepBack.
 pub fn add_reading(edit pieces: List<Piece>, reading: Reading, logger: Logger) {
   // The reading goes last, as it is, and no other is moved, changed or lost.
   claim if fails { pieces == old pieces } else { is_appended(old pieces, reading, pieces) }
 
-  clock = logger.clock_state(reading.stamp) else fail Refusal.out_of_reach
-  if pieces.is_empty() or begins_piece(pieces[pieces.size - 1], reading, clock, logger) {
-    pieces.push(Piece { clock, readings: [reading] })
-  } else {
-    pieces[pieces.size - 1].readings.push(reading)
+  clock = logger.clock_state(reading.stamp) else fail Rejection.out_of_reach
+  outcome =
+    pieces.last().map(current => outcome_of(current, reading, clock, logger)) else :new_piece
+  match outcome {
+    :same_piece => pieces[pieces.size - 1].readings.push(reading)
+    :new_piece => pieces.push(Piece { clock, readings: [reading] })
+    :rejected(rejection) => fail rejection
+    :step_back => fail StepBack {}
   }
 }
 

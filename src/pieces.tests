@@ -21,13 +21,13 @@ test "a log may begin long after a reset, and setting the clock begins a piece" 
   expect split([90 * day, 91 * day, real + 2 * day]) == [[90 * day, 91 * day], [real + 2 * day]]
 }
 
-test "a stamp that no reset explains is refused" {
+test "a stamp that no reset explains is rejected, or refuses the log" {
   expect split([each(-1, 500 * day, real - 1, real + 10 * day + 1)]) fails :out_of_reach
   expect split([0, 10 * day + 1]) fails :out_of_reach
   expect split([real, real]) fails :repeated
   expect split([day, day]) fails :repeated
-  expect split([real + 600, real]) fails :backward
-  expect split([2 * day, day]) fails :backward
+  expect split([real + 600, real]) fails StepBack {}
+  expect split([2 * day, day]) fails StepBack {}
 }
 
 type Interval = Int where 1 <= it <= day
