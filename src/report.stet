@@ -3,26 +3,30 @@ import unicode
 import ./alarms { Alarm }
 import ./evidence { Source }
 import ./lengths { Unit }
-import ./order
 import ./review { Review }
 import ./spells
 import ./stamps { show }
 import ./temperature { Celsius }
 import ./timeline { Basis, Entry }
-import ./totals { Period }
+import ./totals { Period, Totals }
+import ./true_totals { are_exact, are_safe_to_show }
 import ./windows { Window, Windows }
 
 pub fn text(review: Review) -> Text {
-  claim show_figures called
-  claim before show_figures(figures, _) { figures.are_true_of(review) }
-  claim show_rounded called
-  claim before show_rounded(figures, unit) { figures.are_safe_to_show(review, unit) }
+  // These claims don't read the text, but they see what each call is given. So the totals take two
+  // steps: the exact ones are rounded,
+  claim Totals.rounded called
+  claim before Totals.rounded(exact, _) { are_exact(exact, review) }
+
+  // and the rounded ones are printed.
+  claim summary called
+  claim before summary(rounded, unit) { are_safe_to_show(rounded, review, unit) }
 
   sections = [
     heading(review),
     piece_table(review),
     timeline_table(review),
-    summary(review),
+    summary(review.totals.rounded(review.setup.unit), review.setup.unit),
     review.setup.alarms.map(alarm => alarm_section(review, alarm)).join("\n"),
     rejected_lines(review),
     notes(review),
@@ -122,110 +126,19 @@ fn show_basis(basis: Basis) -> Text {
   }
 }
 
-// The numbers that the report ends with, in seconds.
-data Figures {
-  in_range: Size,
-  out_of_range: Size,
-  unknown: Size,
-  period: Size,
-  at_least: Size,
-  at_most: Size,
-}
-
-// Whether these are the figures that the readings give, over every placement of the pieces.
-spec fn Figures.are_true_of(self, found: Review) -> Bool {
-  (logged, placed, setup) = (found.log.pieces, found.placement, found.setup)
-  review.is_least_read(@in_range, :in_range, logged, placed, setup)
-    and review.is_least_read(@out_of_range, :out_of_range, logged, placed, setup)
-    and @period == setup.period.to - setup.period.from
-    and @in_range + @out_of_range + @unknown == @period
-    and @at_least == @out_of_range
-    and @at_most == @period - @in_range
-}
-
-// The harm that rounding mustn't do: wherever the pieces really were, these figures claim no time
-// that wasn't read, and the worst case has room for all that wasn't read as cold. They add up, and
-// writing them rounds them no further.
-spec fn Figures.are_safe_to_show(self, found: Review, unit: Unit) -> Bool {
-  (logged, setup) = (found.log.pieces, found.setup)
-  (every starts: [Int] {
-    cold = review.seconds_read(logged, starts, setup, :in_range)
-    warm = review.seconds_read(logged, starts, setup, :out_of_range)
-    if order.allows(found.placement.bounds, starts) {
-      @in_range <= cold
-        and @out_of_range <= warm
-        and @at_least <= warm
-        and @at_most >= setup.period.to - setup.period.from - cold
-    }
-  })
-    and @in_range + @out_of_range + @unknown == @period
-    and @are_whole(unit)
-}
-
-spec fn Figures.are_whole(self, unit: Unit) -> Bool {
-  @in_range % unit.step == 0
-    and @out_of_range % unit.step == 0
-    and @unknown % unit.step == 0
-    and @period % unit.step == 0
-    and @at_least % unit.step == 0
-    and @at_most % unit.step == 0
-}
-
-fn summary(review: Review) -> Text {
-  totals = review.totals
-  figures = Figures {
-    in_range: totals.in_range,
-    out_of_range: totals.out_of_range,
-    unknown: totals.unknown,
-    period: review.setup.period.length(),
-    at_least: totals.least_outside(),
-    at_most: totals.greatest_outside(),
-  }
-
-  show_figures(figures, review.setup.unit)
-}
-
-// Rounding each figure to the nearest would overstate what was read, narrow the bounds and spoil
-// the sum. So the bounds go outward, and the unknown time and the period follow from them.
-fn Figures.rounded(self, unit: Unit) -> Figures {
-  require @at_least == @out_of_range, @at_most == @out_of_range + @unknown
-  require @period == @in_range + @at_most
-  claim if unit == :minutes { result == self }
-  claim result.are_whole(unit)
-  claim result.in_range + result.out_of_range + result.unknown == result.period
-  claim result.at_least == result.out_of_range and result.at_most == result.period - result.in_range
-  claim 0 <= @in_range - result.in_range < 360
-  claim 0 <= @at_least - result.at_least < 360
-  claim 0 <= result.at_most - @at_most < 360
-  claim 0 <= result.unknown - @unknown < 720
-  claim -360 < result.period - @period < 360
-
-  in_range = unit.round_down(@in_range)
-  (at_least, at_most) = (unit.round_down(@at_least), unit.round_up(@at_most))
-  Figures {
-    in_range,
-    out_of_range: at_least,
-    unknown: at_most - at_least,
-    period: in_range + at_most,
-    at_least,
-    at_most,
-  }
-}
-
-fn show_figures(exact: Figures, unit: Unit) -> Text { show_rounded(exact.rounded(unit), unit) }
-
-fn show_rounded(figures: Figures, unit: Unit) -> Text {
+// The totals have to be rounded already, since `unit.show` would take each to the nearest.
+fn summary(totals: Totals, unit: Unit) -> Text {
   table_text = unicode.format_table(
     [
-      ["In range", unit.show(figures.in_range)],
-      ["Out of range", unit.show(figures.out_of_range)],
-      ["Unknown", unit.show(figures.unknown)],
-      ["Period", unit.show(figures.period)],
+      ["In range", unit.show(totals.in_range)],
+      ["Out of range", unit.show(totals.out_of_range)],
+      ["Unknown", unit.show(totals.unknown)],
+      ["Period", unit.show(totals.period())],
     ],
     [:left, :right],
   )
 
-  (least, greatest) = (unit.show(figures.at_least), unit.show(figures.at_most))
+  (least, greatest) = (unit.show(totals.least_outside()), unit.show(totals.greatest_outside()))
   "{table_text}\nTime outside the range: at least {least}, at most {greatest}\n"
 }
 

@@ -4,11 +4,13 @@
 // totals for in range and out of range are each the least that any placement gives.
 part proofs/totals
 
+import ./lengths { Unit }
 import ./meter { Meter }
 import ./order { Bound }
 import ./stamps { Stamp }
 import ./stretches { Stretch }
 import ./temperature { State }
+import ./true_totals { are_whole }
 
 // From `from` until just before `to`, in real time.
 pub data Period { from: Stamp, to: Stamp } where from <= to
@@ -23,6 +25,27 @@ pub data Totals { in_range: Size, out_of_range: Size, unknown: Size }
 
 pub fn Totals.least_outside(self) -> Int { @out_of_range }
 pub fn Totals.greatest_outside(self) -> Int { @out_of_range + @unknown }
+pub fn Totals.period(self) -> Int { @in_range + @out_of_range + @unknown }
+
+// Rounding each total to the nearest would overstate what was read, narrow the bounds and spoil the
+// sum. So the bounds go outward, and the unknown time and the period follow from them.
+pub fn Totals.rounded(self, unit: Unit) -> Totals {
+  claim if unit == :minutes { result == self }
+  claim are_whole(result, unit)
+  claim result.in_range + result.out_of_range + result.unknown == result.period()
+  claim result.least_outside() == result.out_of_range
+    and result.greatest_outside() == result.period() - result.in_range
+
+  // Each moves by less than a tenth of an hour, or two tenths for the unknown time.
+  claim 0 <= @in_range - result.in_range < 360
+  claim 0 <= @least_outside() - result.least_outside() < 360
+  claim 0 <= result.greatest_outside() - @greatest_outside() < 360
+  claim 0 <= result.unknown - @unknown < 720
+  claim -360 < result.period() - @period() < 360
+
+  (least, greatest) = (unit.round_down(@least_outside()), unit.round_up(@greatest_outside()))
+  Totals { in_range: unit.round_down(@in_range), out_of_range: least, unknown: greatest - least }
+}
 
 // Whether some piece was in `state` at the real `time`, if the pieces began at `starts`.
 pub spec fn was_in(pieces: [List<Stretch>], starts: [Int], time: Int, state: State) -> Bool {
