@@ -2,16 +2,18 @@
 import ./pieces { ClockState, Logger, Piece, Reading }
 import ./rows { Row }
 import ./stamps { Stamp }
-import ./temperature { Celsius }
+import ./temperature { Celsius, Degrees }
 import ./windows { Window, Windows }
 
 // At the real `time`, the thermometer read `celsius`, and the logger's clock showed `clock`.
 pub data Check { line: Int, time: Stamp, celsius: Celsius? = none, clock: Stamp? = none }
 
+pub type Tolerance = Degrees where 0 <= it <= 500
+
 // How far a check may be from the truth.
 pub data Margins {
-  slack: Size = 0,         // in seconds
-  tolerance: Celsius = 0,  // between the thermometer and the logger
+  slack: Size = 0,           // in seconds
+  tolerance: Tolerance = 0,  // between the thermometer and the logger
 }
 
 pub fn parse(contents: [u8]) -> List<Check> {
@@ -50,7 +52,7 @@ pub fn Check.right_clock_rules_out(self, clock: ClockState, length: Size, slack:
 
 type Disagreement = warmer | colder
 
-fn disagreement(reading: Reading, written: Celsius, tolerance: Celsius) -> Disagreement? {
+fn disagreement(reading: Reading, written: Celsius, tolerance: Tolerance) -> Disagreement? {
   logged = try reading.celsius
   if logged > written + tolerance { return :warmer }
   if logged < written - tolerance { :colder } else { none }
@@ -63,7 +65,7 @@ spec fn contradict(
   stamp: Int,
   written: Celsius,
   interval: Int,
-  tolerance: Celsius,
+  tolerance: Tolerance,
 ) -> Bool {
   any i in 1..readings.size {
     (before, after) = (readings[i - 1], readings[i])

@@ -165,7 +165,7 @@ pub fn Clinic.review(self, from: Int, to: Int) -> Review {
   margins = Margins { slack: 60 * slack, tolerance: 1 }
   period = totals.Period { from: real(from), to: real(to) }
   Review(
-    Setup { logger, format: none, period, range: SafeRange { low: 2, high: 8 }, margins },
+    Setup { logger, format: none, period, range: SafeRange { low: 2, high: 8 } },
     log_file.parse(@log, none, logger),
     Evidence { outages: outages.parse(@outage_sheet), checks: checks.parse(@check_sheet), margins },
   )

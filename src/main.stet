@@ -32,24 +32,11 @@ fn explain(contradiction: Contradiction) -> Text {
   }
 }
 
-// std/cli keeps only the last value of a repeated option, which would drop a file of evidence. Its
-// `reject_repeats` would refuse every other option too.
-fn refuse_second_file() {
-  args = Env.args()
-  named = args[..args.find_where(arg => arg == "--") else args.size]
-  for option in ["--checks", "--outages"] {
-    if named.count(arg => arg.cut('=').0 == option) > 1 {
-      fail Failure { message: "{option} can only be given once" }
-    }
-  }
-}
-
 fn review_files(given: Options) -> Review {
-  refuse_second_file()
-  setup = given.setup() catch e { fail Failure { message: e.message } }
+  (setup, margins) = given.validate(Env.args()) catch e { fail Failure { message: e.message } }
   log = parse_file(given.log, contents => log_file.parse(contents, setup.format, setup.logger))
 
-  var evidence = Evidence { margins: setup.margins }
+  var evidence = Evidence { margins }
   if given.outages is some(file) { evidence.outages = parse_file(file, outages.parse) }
   if given.checks is some(file) { evidence.checks = parse_file(file, checks.parse) }
 

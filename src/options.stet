@@ -1,15 +1,14 @@
 // The command line.
 import cli
+import system { Setting }
 import time
 import ./alarms { Alarm }
-import ./checks { Margins }
+import ./checks { Margins, Tolerance }
 import ./lengths { Unit }
 import ./pieces { Logger }
-import ./stamps { Calendar, Stamp }
+import ./stamps { Stamp }
 import ./temperature { Celsius, SafeRange }
 import ./totals { Period }
-
-pub type Tolerance = temperature.Degrees where 0 <= it <= 500
 
 // Puts a fridge logger's readings back on the real timeline after power cuts reset its clock.
 // Write each TIME as "2026-03-01 08:30", in the clinic's own time.
@@ -61,20 +60,22 @@ pub Options is cli.Cli {
   freeze_for as "--freeze-for LENGTH"
 }
 
-// The options, once they've been checked.
+// The options, once they've been checked. The margins aren't here, since the Evidence holds them.
 pub data Setup {
   logger: Logger,
   format: Text?,
   period: Period,
   range: SafeRange,
-  margins: Margins,
   alarms: List<Alarm> = [],  // those to report on
   unit: Unit = :minutes,     // of the report's lengths
 }
 
 pub data BadOption { message: Text }
 
-pub fn Options.setup(self) -> Setup {
+// Checks all that std/cli doesn't. `args` is the command line that these options were read from.
+pub fn Options.validate(self, args: [Setting]) -> (Setup, Margins) {
+  refuse_second_file(args)
+
   logger = Logger {
     factory: @factory.start_of_day().seconds(),
     started: parse_time("--started", @started),
@@ -98,27 +99,44 @@ pub fn Options.setup(self) -> Setup {
     fail BadOption { message: "the period ends before it starts" }
   }
 
-  if @format is some(format) and names_time_zone(format) {
+  if @format is some(format) { refuse_bad_format(format) }
+
+  margins = Margins { slack: whole_seconds("--slack", @slack), tolerance: @tolerance }
+  setup = Setup {
+    logger,
+    format: @format,
+    period: Period { from, to },
+    range: SafeRange { low: @low, high: @high },
+    alarms: if @alarms { [@heat_alarm(), @freeze_alarm()] } else { [] },
+    unit: if @hours { :hours } else { :minutes },
+  }
+
+  (setup, margins)
+}
+
+// std/cli keeps only the last value of a repeated option, which would drop a file of evidence. Its
+// `reject_repeats` would refuse every other option too.
+fn refuse_second_file(args: [Setting]) {
+  named = args[..args.find_where(arg => arg == "--") else args.size]
+  for option in ["--checks", "--outages"] {
+    if named.count(arg => arg.cut('=').0 == option) > 1 {
+      fail BadOption { message: "{option} can only be given once" }
+    }
+  }
+}
+
+fn refuse_bad_format(format: Str) {
+  if stamps.names_time_zone(format) {
     fail BadOption {
       message: "--format can't have %z, %Z or %s, since all times are the clinic's own",
     }
   }
 
-  if @format is some(format) and ignores_am_or_pm(format) {
+  if stamps.ignores_am_or_pm(format) {
     fail BadOption {
       message: "in --format, %I and %p go together: "
         + "a 12-hour hour needs AM or PM, and a 24-hour hour can't have it",
     }
-  }
-
-  Setup {
-    logger,
-    format: @format,
-    period: Period { from, to },
-    range: SafeRange { low: @low, high: @high },
-    margins: Margins { slack: whole_seconds("--slack", @slack), tolerance: @tolerance },
-    alarms: if @alarms { [@heat_alarm(), @freeze_alarm()] } else { [] },
-    unit: if @hours { :hours } else { :minutes },
   }
 }
 
@@ -152,31 +170,4 @@ fn whole_seconds(option: Str, duration: Duration) -> Size {
   }
 
   duration.seconds()
-}
-
-// The letter of each of a format's directives, such as the H of %H or of %_2H.
-fn directives(format: Str) -> List<u8> {
-  modifiers = ascii_set("_-^#EO0123456789")
-  without_escapes = format.replace("%%", "")
-  without_escapes.split('%').list()[1..].filter_map(rest => rest.get(rest.skip(0, modifiers)))
-}
-
-// strptime reads a zone that timegm then ignores, and reads %s in the computer's own zone.
-fn names_time_zone(format: Str) -> Bool {
-  directives(format).any(letter => letter is 'z' | 'Z' | 's')
-}
-
-// strptime drops PM from a 24-hour hour, and takes a 12-hour hour by itself for the morning.
-fn ignores_am_or_pm(format: Str) -> Bool {
-  letters = directives(format)
-  if letters.has('p') {
-    letters.any(letter => letter is 'H' | 'k' | 'R' | 'T' | 'X' | 'c')
-  } else {
-    letters.any(letter => letter is 'I' | 'l') and not letters.has('r')
-  }
-}
-
-test "a time zone is found in a format, however it's written" {
-  expect names_time_zone(each("%F %T%z", "%F %R %Z", "%s", "%_10s", "%%%z"))
-  expect not names_time_zone(each("", "%FT%TZ", "%F %H:%M:%S", "%%s", "%"))
 }

@@ -34,13 +34,7 @@ fn review_of(
   range = SafeRange { low: 2, high: 8 }
   sheet = written.map(((minute, celsius)) => Check { line: 2, time: real(minute), celsius })
   Review(
-    Setup {
-      logger,
-      format: none,
-      period: Period { from: real(from), to: real(to) },
-      range,
-      margins,
-    },
+    Setup { logger, format: none, period: Period { from: real(from), to: real(to) }, range },
     log_file.parse(text, none, logger),
     Evidence { checks: sheet, margins },
   )

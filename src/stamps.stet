@@ -30,3 +30,25 @@ pub fn show(stamp: Stamp) -> Text {
   seconds = if clock.second == 0 { "" } else { ":{clock.second.zero_pad(2)}" }
   "{time.date(moment)} {clock.hour.zero_pad(2)}:{clock.minute.zero_pad(2)}{seconds}"
 }
+
+// The letter of each of a format's directives, such as the H of %H or of %_2H.
+fn directives(format: Str) -> List<u8> {
+  modifiers = ascii_set("_-^#EO0123456789")
+  without_escapes = format.replace("%%", "")
+  without_escapes.split('%').list()[1..].filter_map(rest => rest.get(rest.skip(0, modifiers)))
+}
+
+// strptime reads a zone that timegm then ignores, and reads %s in the computer's own zone.
+pub fn names_time_zone(format: Str) -> Bool {
+  directives(format).any(letter => letter is 'z' | 'Z' | 's')
+}
+
+// strptime drops PM from a 24-hour hour, and takes a 12-hour hour by itself for the morning.
+pub fn ignores_am_or_pm(format: Str) -> Bool {
+  letters = directives(format)
+  if letters.has('p') {
+    letters.any(letter => letter is 'H' | 'k' | 'R' | 'T' | 'X' | 'c')
+  } else {
+    letters.any(letter => letter is 'I' | 'l') and not letters.has('r')
+  }
+}

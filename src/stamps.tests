@@ -59,3 +59,8 @@ test "glibc and Stet's calendar agree on which days exist" {
     }
   }
 }
+
+test "a time zone is found in a format, however it's written" {
+  expect names_time_zone(each("%F %T%z", "%F %R %Z", "%s", "%_10s", "%%%z"))
+  expect not names_time_zone(each("", "%FT%TZ", "%F %H:%M:%S", "%%s", "%"))
+}
