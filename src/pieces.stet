@@ -116,8 +116,12 @@ pub fn add_reading(edit pieces: List<Piece>, reading: Reading, logger: Logger) {
   claim if fails { pieces == old pieces } else { is_appended(old pieces, reading, pieces) }
 
   clock = logger.clock_state(reading.stamp) else fail Rejection.out_of_reach
-  outcome =
-    pieces.last().map(current => outcome_of(current, reading, clock, logger)) else :new_piece
+  outcome = if pieces.is_empty() {
+    Outcome.new_piece
+  } else {
+    outcome_of(pieces[pieces.size - 1], reading, clock, logger)
+  }
+
   match outcome {
     :same_piece => pieces[pieces.size - 1].readings.push(reading)
     :new_piece => pieces.push(Piece { clock, readings: [reading] })
