@@ -1,9 +1,7 @@
-// The outages and the checks together, and the starts that each line of them rules out.
+// The outages and the checks together, and the order in which they're applied.
 import ./checks { Check, Margins }
-import ./order { Bound }
 import ./outages { Outage }
-import ./pieces { Logger, Piece }
-import ./windows { Windows }
+import ./pieces { Logger }
 
 pub data Evidence {
   outages: List<Outage> = [],
@@ -26,27 +24,4 @@ pub fn Evidence.constraints(self, logger: Logger) -> List<Constraint> {
   @outages.map(outage => Constraint.outage(outage))
     + temperatures.map(check => Constraint.temperature(check))
     + right_clocks.map(check => Constraint.right_clock(check))
-}
-
-pub fn Constraint.source(self) -> Source {
-  match self {
-    :outage(outage) => :outage(outage.line)
-    :temperature(check) | :right_clock(check) => :check(check.line)
-  }
-}
-
-// The starts that the piece can't have had. Those outside its `bound` may be left out.
-pub fn Constraint.rules_out(
-  self,
-  piece: Piece,
-  bound: Bound,
-  interval: Int,
-  margins: Margins,
-) -> Windows {
-  match self {
-    :outage(outage) => outage.rules_out(bound.length, margins.slack)
-    :temperature(check) =>
-      check.temperature_rules_out(piece, bound.starts.hull(), interval, margins)
-    :right_clock(check) => check.right_clock_rules_out(piece.clock, bound.length, margins.slack)
-  }
 }

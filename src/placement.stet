@@ -10,6 +10,7 @@ import ./possible {
 }
 import ./stamps { Stamp }
 import ./windows { Window, Windows }
+import ./checks { Margins }
 
 pub data Note { source: Source, message: Text }
 
@@ -62,9 +63,7 @@ pub fn place(log: LogFile, logger: Logger, evidence: Evidence) -> Placement {
       if is_possible(log, logger, evidence, starts) { order.allows(placement.bounds, starts) }
     }
 
-    placement.rule_out(log.pieces, constraint.source(), (piece, bound) => {
-      constraint.rules_out(piece, bound, logger.interval, evidence.margins)
-    })
+    placement.apply(constraint, log.pieces, logger.interval, evidence.margins)
   }
 
   placement.apply_wrong_clocks(log, logger, evidence)
@@ -93,6 +92,29 @@ fn widest_bound(piece: Piece, logger: Logger) -> Bound {
   }
 
   Bound { length: piece.length(), starts }
+}
+
+// The match is outside the loop over the pieces, since it would make that loop slower.
+fn Placement.apply(
+  edit self,
+  constraint: Constraint,
+  pieces: [Piece],
+  interval: Int,
+  margins: Margins,
+) {
+  proved require are_bounds_of(@bounds, pieces)
+
+  match constraint {
+    :outage(outage) => @rule_out(pieces, :outage(outage.line), (_, bound) => {
+      outage.rules_out(bound.length, margins.slack)
+    })
+    :temperature(check) => @rule_out(pieces, :check(check.line), (piece, bound) => {
+      check.temperature_rules_out(piece, bound.starts.hull(), interval, margins)
+    })
+    :right_clock(check) => @rule_out(pieces, :check(check.line), (piece, bound) => {
+      check.right_clock_rules_out(piece.clock, bound.length, margins.slack)
+    })
+  }
 }
 
 // Whether no piece with a reset clock has a start that `ruled_out` gives for it.

@@ -1,4 +1,4 @@
-import ./checks { Check, Margins }
+import ./checks { Check }
 import ./outages { Outage }
 import ./sample_pieces
 

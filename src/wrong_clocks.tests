@@ -1,6 +1,6 @@
 // These use the logger and the helpers of placement.tests.
 
-import ./checks { Check, Margins }
+import ./checks { Check }
 
 test "a check of the clock pins its piece, to within the slack" {
   expect starts_of(place(log_of([0, 30]), logger, clock_checks([(50, 20)], slack: 2)))
