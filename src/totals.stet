@@ -27,14 +27,18 @@ pub fn Totals.least_outside(self) -> Int { @out_of_range }
 pub fn Totals.greatest_outside(self) -> Int { @out_of_range + @unknown }
 pub fn Totals.period(self) -> Int { @in_range + @out_of_range + @unknown }
 
+// The printed figures agree with each other, whether or not they've been rounded.
+claim every totals: Totals {
+  totals.in_range + totals.out_of_range + totals.unknown == totals.period()
+    and totals.least_outside() == totals.out_of_range
+    and totals.greatest_outside() == totals.period() - totals.in_range
+}
+
 // Rounding each total to the nearest would overstate what was read, narrow the bounds and spoil the
 // sum. So the bounds go outward, and the unknown time and the period follow from them.
 pub fn Totals.rounded(self, unit: Unit) -> Totals {
   claim if unit == :minutes { result == self }
   claim are_whole(result, unit)
-  claim result.in_range + result.out_of_range + result.unknown == result.period()
-  claim result.least_outside() == result.out_of_range
-    and result.greatest_outside() == result.period() - result.in_range
 
   // Each moves by less than a tenth of an hour, or two tenths for the unknown time.
   claim 0 <= @in_range - result.in_range < 360
