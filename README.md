@@ -1,9 +1,20 @@
 # Fridge Log Clock Repair
-Each power cut sends a clinic fridge's logger back to its factory date. This command splits the log at each reset, works out when each piece can really have been, and prints the timeline with the least and the greatest possible time outside the safe range.
+A clinic keeps its vaccine in a fridge, and a logger records the fridge's temperature. The logger records nothing during a power cut, and each cut sends its clock back to its factory date. After that, the log no longer says when its readings were taken.
+
+This command puts the readings back on the real timeline, as nearly as the log's order, the staff's handwritten checks and the known outages allow. It prints that timeline, with the least and the greatest time that the fridge can have spent outside its safe range. Time without a reading is shown as unknown, and is never counted as cold.
+
+## Words used here
+- A *stamp* is the date and time that the logger wrote beside a reading.
+- The logger's clock is *set* while it shows the real time, because the staff have set it.
+- A *reset* is the clock's jump back to the factory date at a power cut. A *reset clock* counts on from that date, so its stamps say how far apart the readings were, but not when they were taken.
+- A *piece* is a run of readings that the clock stamped without being reset or set in between. A *set piece* stays where its stamps say. A *reset piece* moves as a whole, and the command works out when it can really have begun.
+
+Readings from a set clock may share a piece across a cut, if the staff set the clock again before it logs a usable stamp. Their stamps are real times, so none of them is misplaced.
 
 ## Running it
-`stet build` needs a C compiler and glibc, whose strptime and timegm read the stamps. It writes tmp/main and tmp/main.foreign, which have to stay together.
+You need Stet, a C compiler and glibc, whose strptime and timegm read the stamps. The build writes tmp/main and tmp/main.foreign, which have to stay together. From the top of the project, these commands build the program and review a day with two power cuts:
 
+    stet build
     tmp/main example/log.csv --every 30m \
       --started "2026-03-02 06:00" --downloaded "2026-03-02 17:00" \
       --checks example/checks.csv --outages example/outages.csv
@@ -37,26 +48,36 @@ Period        660 min
 Time outside the range: at least 90 min, at most 450 min
 ```
 
-`--started` and `--downloaded` say when the log really began and ended, and `--every` how often the logger takes a reading. `--from` and `--to` choose another period to review, and `--readings` prints each reading's earliest and latest real time as CSV. The range is 2 to 8 °C and the factory date is 2000-01-01, unless you say otherwise: see `--help`.
+The first table lists the pieces. Piece 2 was pinned to within 20 minutes, because the staff wrote down what the logger's clock showed. The second table is the timeline. The last line is the answer: the fridge was outside its range for at least 90 minutes, and for at most 450.
 
-The files are CSV with a header. Times are the clinic's own, as in `2026-03-02 06:00`, with the year in full, and with or without seconds. If the log's differ, give strptime's format, as in `--format "%d/%m/%y %H:%M"`. For a 12-hour clock, `%I` and `%p` go together, as in `%I:%M %p` or `%r`.
-
-| File | Columns | How it bounds a piece |
-|-|-|-|
-| The log | `time,temperature` | Pieces keep their order. One whose clock was set stays where its stamps say. |
-| `--outages` | `start,end` | No piece with a reset clock spans an outage. The list needn't be complete. |
-| `--checks` | `time,temperature,logger_clock` | A temperature rules out times at which the logger would differ from it by more than `--tolerance` (2 °C). What the logger's clock showed pins its piece. If it showed the right time, no piece with a reset clock spans the check. Either may be left empty. |
-
-`--checks` and `--outages` each take one file, and are refused if they're given twice. A time in the checks or the outages may be off by `--slack` (10 minutes).
-
-A loose wire makes the probe log -127. In the log, that number is rejected just as `ERR` is, however it's written.
-
-**Reading the totals.** A reading stands for the time until the next one, up to one interval. The last of a piece stands for no time, and nor does one before a line with no usable stamp. If only a line's temperature is rejected, the reading before it in its piece still stands. "In range" and "Out of range" are what the period holds however the pieces are placed, and the rest is unknown. The least time outside the range takes unknown time as cold, and the greatest takes it as out of range.
+A reading *stands for* the time until the next one, up to one interval of `--every`. The last reading of a piece stands for no time, and nor does one before a line with no usable stamp. If only a line's temperature is rejected, the reading before it in its piece still stands. "In range" and "Out of range" are what the period holds however the pieces are placed, and the rest is unknown. The least time outside the range takes unknown time as cold, and the greatest takes it as out of range.
 
 The exit code is 0 for a report, even of a warm fridge, and 1 for a report with rejected lines. It's 2 if there's no report, because of a bad option or file, or evidence that contradicts itself.
 
+## Options
+Three options are required. `--started` and `--downloaded` say when the log really began and ended, and `--every` says how often the logger takes a reading. `--help` lists all the others.
+
+- `--started` and `--downloaded` have to cover the whole log, or reset pieces from outside them are moved inside. `--from` and `--to` are the way to review one month, or any other period.
+- The safe range is 2 to 8 °C, unless you give `--low` and `--high`.
+- The factory date is 2000-01-01, unless you give `--factory`. That option takes no time of day, so the clock is taken to restart at midnight.
+- `--readings` prints each reading's earliest and latest real time as CSV, in place of the report. It shows no notes, and only counts the rejected lines.
+- `--checks` and `--outages` each take one file, and are refused if they're given twice. Any other repeated option takes its last value.
+
+## Files
+The files are CSV with a header, and example/ has one of each. Times are the clinic's own, as in `2026-03-02 06:00`, with the year in full, and with or without seconds. If the log's stamps are written another way, give strptime's format, as in `--format "%d/%m/%y %H:%M"`. For a 12-hour clock, `%I` and `%p` go together, as in `%I:%M %p` or `%r`.
+
+| File | Columns | How it bounds a piece |
+|-|-|-|
+| The log | `time,temperature` | The pieces keep their order, and a set piece stays where its stamps say. |
+| `--outages` | `start,end` | No reset piece spans an outage. The list needn't have every power cut. |
+| `--checks` | `time,temperature,logger_clock` | A check has the real time, and either of the other cells may be left empty. A temperature rules out times at which the logger would differ from it by more than `--tolerance` (2 °C). What the logger's clock showed pins its piece. If it showed the right time, no reset piece spans the check. |
+
+A time in the checks or the outages may be off by `--slack`, which is 10 minutes unless you say otherwise.
+
+A line of the log is *rejected* if its stamp is torn or impossible, or its temperature can't be read. The report lists the line, and its time is unknown. A loose wire makes the probe log -127, so in the log that number is rejected just as `ERR` is, however it's written.
+
 ## Heat and freeze alarms
-Vaccine is judged by one unbroken spell: above `--high` for `--heat-for` (10h), or at or below `--freeze-at` (-0.5 °C) for `--freeze-for` (60m). `--alarms` adds a section on each. For the example above, they are:
+Vaccine is judged by how long it was too warm or too cold without a break. The heat alarm is reached by staying above `--high` for `--heat-for` (10h), and the freeze alarm by staying at or below `--freeze-at` (-0.5 °C) for `--freeze-for` (60m). `--alarms` adds a section on each. For the example above, it adds these:
 
 ```
 Heat alarm (above 8 C for 600 min): ruled out
@@ -100,27 +121,34 @@ Rounding never counts unread time as cold or narrows a bound, so a figure may di
 
 | Length | How it's rounded |
 |-|-|
-| Time in range, "Out of range", "at least", and the first figure of "… to …" or "… or more" | Down: 10 min is `0.1 h`. |
-| "At most", and the second figure of "… to …" | Up: 2 min is `0.1 h`. |
+| Time in range, "Out of range", "at least", and the first figure of "… to …" or "… or more" | It goes down, so 10 min is `0.1 h`. |
+| "At most", and the second figure of "… to …" | It goes up, so 2 min is `0.1 h`. |
 | "Unknown" | It takes what the others lose, so that the totals add up. It may be up to 0.2 h over, even if nothing was unknown. |
 | "Period" | It's the sum of the three. That's exact for a whole number of tenths, such as a month, and otherwise within 0.1 h. |
-| Any other | To the nearest tenth, with a half going up. |
+| Any other | It goes to the nearest tenth, with a half going up. |
 
 So the timeline's rows needn't add up to the totals. Verdicts come from the exact lengths: a spell of 58 min is shown as `1.0 h`, and is still ruled out for an alarm of `1.0 h`.
 
 ## What it can't see
-A logger may miss any number of readings, and checks of its clock allow for that. But a reset has to leave a trace, and these may not:
-- A reset after which the stamps don't step back. It's still seen if it left a rejected line, or two stamps less than half an interval apart, so long as the logger was first due to read within one interval of starting, and then missed at most one reading without leaving a line. Otherwise two pieces are taken for one.
-- A clock that gave the log no whole reading, if it ran in it for more than an interval, plus one for each rejected line. A check of that clock may then be taken for another piece's.
+A logger may miss any number of readings, and checks of its clock allow for that. But a reset has to leave a trace, and there are two ways in which it may not.
+- The stamps may not step back after a reset. The reset is still seen if it left a rejected line, or two stamps less than half an interval apart, so long as the logger was first due to read within one interval of starting, and then missed at most one reading without leaving a line. Otherwise two pieces are taken for one.
+- A clock may give the log no usable stamp at all. If it ran during the log for more than an interval, plus one for each line that it lost, a check of that clock may be taken for another piece's.
 
-The bounds and the alarms' verdicts can be wrong in those cases. Readings from a set clock may also share a piece across a cut, but that misplaces none of them, since their stamps are real times.
+The bounds and the alarms' verdicts can be wrong in those cases.
 
-The program doesn't allow for:
-- Clock drift.
-- Readings that are in the log twice. They can pass for a new piece, and be counted twice.
-- A warm or cold spell that falls wholly between two readings. A check that saw it can misplace a piece, or refuse the run.
-- Error codes other than -127. Any other numeric error code is believed, such as 85, unless it's outside -273.15 to 500.
-- A temperature that was torn to another number, as 25 is to 2. If it ends its piece, it's shown but stands for no time.
+It has these limits too:
+- It doesn't allow for a clock that drifts.
+- A reset clock that shows more time than can have passed is believed.
+- Readings that are in the log twice can pass for a new piece, and are counted twice if there's room for them.
+- A warm or cold spell that falls wholly between two readings is taken not to happen. A check that saw one can misplace a reset piece, or refuse the run.
+- Any numeric error code other than -127, such as 85, is believed, unless it's outside -273.15 to 500.
+- A temperature that was torn to another number, as 25 is to 2, is believed. If it ends its piece, it's shown but stands for no time.
+- A temperature with more than four decimal places is rejected.
+- A check or an outage with the wrong year gets no note.
+- A stamp that's a second late breaks an alarm's unbroken run, so a spell that would be `CERTAIN` may only be `POSSIBLE`.
+
+## When it's slow
+A year of readings usually takes a few seconds at most. But a year of a stuck clock with outages listed, or several years with written temperatures, can take minutes. Thousands of checks that found the clock right, among thousands of reset pieces, are slow too.
 
 ## What's proved
 A *placement* gives every piece a real start, and the *bounds* are the starts that the report leaves open for each piece.
@@ -139,13 +167,13 @@ The proofs take the options, the checks, the outages and the log's pieces as the
 - **An alarm is `CERTAIN` only if** readings past its limit stand for its whole length, unbroken, somewhere in the log. That the right spell is marked, and that such a run always gets `CERTAIN`, are only tested.
 
 ## What's only tested
-- The C code, against Stet's own calendar and a list of impossible stamps.
-- Reading the options and the files, which lines are rejected, and where the log is split. The line on either side of a reset is torn at every byte, and if it's rejected, no reset piece may span the reset.
-- How narrow the bounds are: by order, against a list of every placement of small logs, and by written temperatures and clocks that were wrong, on examples and small generated pieces. Two checks of the clock have to give the same result in either order.
-- The timeline's rows, and writing numbers and times as text, under the right labels.
-- The rest of the alarms: each spell's exact ends and lengths, what was seen, `POSSIBLE` against `UNKNOWN`, spells that may go on beyond the log, and what's left off the list. These are compared with a slow model on generated histories, and the verdicts with what really happened. That the report shows those spells under their worst verdict, and that `--alarms` leaves the rest of it alone, are tested on examples.
-- That `--hours` changes only the lengths. On generated histories, the report is compared word by word with the one in minutes, and each length has to be rounded the right way.
-- The review as a whole, on generated histories of cuts, slow starts, checks, torn lines, lost temperatures and missed readings, leaving out only those with a reset that can't be seen. The printed output is read back. Each reading's true time, and the true time out of range, have to be within the bounds. The timeline has to cover the period in order, within its printed starts and lengths, with the right state for every minute.
-- Speed. test/year.py runs a year of readings, one a minute, whose report takes a second or less, with or without `--alarms`.
+- The C code is tested against Stet's own calendar and a list of impossible stamps.
+- Tests cover reading the options and the files, which lines are rejected, and where the log is split. The line on either side of a reset is torn at every byte, and if it's rejected, no reset piece may span the reset.
+- How far the order narrows the bounds is tested against a list of every placement of small logs. How far written temperatures and wrong clocks narrow them is tested on examples and small generated pieces. Two checks of the clock have to give the same result in either order.
+- Tests cover the timeline's rows, and that numbers and times are written correctly, under the right labels.
+- The rest of what the alarms say is tested: each spell's exact ends and lengths, what was seen, `POSSIBLE` against `UNKNOWN`, spells that may go on beyond the log, and what's left off the list. These are compared with a slow model on generated histories, and the verdicts with what really happened. That the report shows those spells under their worst verdict, and that `--alarms` leaves the rest of it alone, are tested on examples.
+- Tests show that `--hours` changes only the lengths. On generated histories, the report is compared word by word with the one in minutes, and each length has to be rounded the right way.
+- The review as a whole is tested on generated histories of cuts, slow starts, checks, torn lines, lost temperatures and missed readings, leaving out only those with a reset that can't be seen. The printed output is read back. Each reading's true time, and the true time out of range, have to be within the bounds. The timeline has to cover the period in order, within its printed starts and lengths, with the right state for every minute.
+- Speed is tested by test/year.py, which runs a year of readings, one a minute, whose report takes a second or less, with or without `--alarms`.
 
 Overflow and indexes are checked at run time wherever the compiler can't rule out a fault, so the proofs are about runs that don't panic.
