@@ -1,6 +1,7 @@
 // Works out when each piece may have begun, from all the evidence.
 part wrong_clocks
 
+import ./checks { Margins }
 import ./evidence { Constraint, Evidence, Source }
 import ./log_file { LogFile }
 import ./order { Bound }
@@ -10,7 +11,6 @@ import ./possible {
 }
 import ./stamps { Stamp }
 import ./windows { Window, Windows }
-import ./checks { Margins }
 
 pub data Note { source: Source, message: Text }
 
